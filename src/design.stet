@@ -1,0 +1,39 @@
+// All that the homeowner supplies, and how it's read.
+import json { Json }
+import scan
+import ./equipment { Inverter, Mounting, Panel }
+import ./roof { Face }
+import ./units { Celsius, Name }
+
+// The hot extreme is the panel's own temperature, which is well above the air's.
+pub data Temperatures { coldest_c: Celsius, hottest_panel_c: Celsius }
+  where coldest_c <= hottest_panel_c, "coldest_c can't be above hottest_panel_c"
+
+pub type Faces = List<Face> where it.size > 0, "must have at least one face"
+
+pub data Design {
+  title: Name,
+  temperatures: Temperatures,
+  panel: Panel,
+  inverter: Inverter,
+  mounting: Mounting,
+  faces: Faces,
+}
+
+Design is Json
+
+pub data InvalidDesign { message: Text }
+
+// Unknown names are refused, since a misspelled "obstacles" would put panels over every vent.
+pub fn parse(source: Str) -> Design {
+  json.decode_strict<Design>(source) catch e {
+    var message = "{e.reason}"
+
+    // Some of the reader's reasons give the line themselves.
+    if e.offset is some(at) and not message.contains("line ") {
+      message = "line {scan.position(source, at).line}: {message}"
+    }
+
+    fail InvalidDesign { message: if e.path.is_empty() { message } else { "{e.path}: {message}" } }
+  }
+}

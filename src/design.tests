@@ -1,0 +1,27 @@
+import ./samples { house, house_json }
+
+// Returns the complaint about the example after one edit to it.
+fn complaint(before: Str, after: Str) -> Text {
+  _ = parse(house_json.replace(before, after)) catch e { return e.message }
+  "accepted"
+}
+
+test "the example is read exactly" {
+  expect house().panel.voc_percent_per_c == -0.27
+  expect house().faces.map(face => face.ridge_mm) == [none, 4200]
+  expect house().faces[0].obstacles[1].clearance_mm == 100
+}
+
+test "a mistake is reported with its line and its field" {
+  expect complaint(`"obstacles"`, `"obstacle"`)
+    == "faces[0].obstacle: line 39: obstacle isn't allowed here. Did you mean obstacles?"
+  expect complaint("-0.27", "0.27")
+    == "panel.voc_percent_per_c: line 12: must be below 0 and at least -1, such as -0.27"
+  expect complaint("1722", "68") == "panel.length_mm: line 6: must be 100 to 5000"
+  expect complaint("1722", "1722.5") == "panel.length_mm: line 6: must be a whole number"
+  expect complaint("31.2", "41.2") == "panel: line 4: vmp must be less than voc"
+  expect complaint("-18", "80") == "temperatures: line 3: coldest_c can't be above hottest_panel_c"
+  expect complaint(`"eave": 300, `, "") == "faces[0].clear_edges_mm.eave: line 38: is needed"
+  expect complaint(`"South",`, `"South"`)
+    == "must be JSON, but has a syntax error at line 35, column 7"
+}
