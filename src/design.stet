@@ -25,7 +25,7 @@ Design is Json
 pub data InvalidDesign { message: Text }
 
 // Unknown names are refused, since a misspelled "obstacles" would put panels over every vent.
-pub fn parse(source: Str) -> Design {
+fn decode(source: Str) -> Design {
   json.decode_strict<Design>(source) catch e {
     var message = "{e.reason}"
 
@@ -36,4 +36,15 @@ pub fn parse(source: Str) -> Design {
 
     fail InvalidDesign { message: if e.path.is_empty() { message } else { "{e.path}: {message}" } }
   }
+}
+
+pub fn parse(source: Str) -> Design {
+  design = decode(source)
+  for index, face in design.faces {
+    if face.stray_zone() is some(zone) {
+      fail InvalidDesign { message: "faces[{index}]: {zone.name} is outside this face" }
+    }
+  }
+
+  design
 }

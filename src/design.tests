@@ -25,3 +25,8 @@ test "a mistake is reported with its line and its field" {
   expect complaint(`"South",`, `"South"`)
     == "must be JSON, but has a syntax error at line 35, column 7"
 }
+
+test "an obstacle or a path that misses its face is refused" {
+  expect complaint("8900", "89000") == "faces[0]: Chimney is outside this face"
+  expect complaint("5900", "-5900") == "faces[1]: Fire access is outside this face"
+}

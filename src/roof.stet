@@ -1,5 +1,6 @@
 // A roof face, seen square on. Everything is measured along its surface from the left end of the
 // eave: x to the right, and y up the slope.
+import ./geometry { Rect }
 import ./units { Length, Margin, Name, Position }
 
 // The lower bound catches a spacing in inches.
@@ -21,6 +22,21 @@ pub data Zone {
   clearance_mm: Margin = 0,
 }
 
+pub fn Zone.area(self) -> Rect {
+  Rect { left: @x_mm, bottom: @y_mm, right: @x_mm + @width_mm, top: @y_mm + @height_mm }
+}
+
+// Its area, with the clearance added on every side.
+pub fn Zone.keep_out(self) -> Rect {
+  area = @area()
+  Rect {
+    left: area.left - @clearance_mm,
+    bottom: area.bottom - @clearance_mm,
+    right: area.right + @clearance_mm,
+    top: area.top + @clearance_mm,
+  }
+}
+
 // The ridge is parallel to the eave, so a face can be a rectangle, a hip, a triangle or a valley.
 pub data Face {
   name: Name,
@@ -32,4 +48,22 @@ pub data Face {
   clear_edges_mm: ClearEdges,
   obstacles: List<Zone> = [],
   paths: List<Zone> = [],
+} where eave_mm > 0 or (ridge_mm else 0) > 0, "needs an eave or a ridge that's longer than 0"
+
+fn Face.ridge_length(self) -> Margin { @ridge_mm else @eave_mm }
+pub fn Face.ridge_left(self) -> Int { @ridge_start_mm else ((@eave_mm - @ridge_length()) / 2) }
+pub fn Face.ridge_right(self) -> Int { @ridge_left() + @ridge_length() }
+
+pub fn Face.bounds(self) -> Rect {
+  Rect {
+    left: min(0, @ridge_left()),
+    bottom: 0,
+    right: max(@eave_mm, @ridge_right()),
+    top: @slope_mm,
+  }
+}
+
+// Returns an obstacle or a path that's beyond the face, which is most likely a slip of the pen.
+pub fn Face.stray_zone(self) -> Zone? {
+  (@obstacles + @paths).first_where(zone => not zone.keep_out().overlaps(@bounds()))
 }

@@ -1,8 +1,65 @@
 // Inputs that several modules' tests start from.
 import ./design { Design }
+import ./roof { ClearEdges, Face, Rafters, Zone }
 
 pub const house_json: Str = embed "../examples/house.json"
 
 pub fn house() -> Design {
   design.parse(house_json) catch e { panic("the example is valid, but: {e.message}") }
+}
+
+// A rectangle with nothing on it, no clear paths, and a rafter every 600 mm.
+pub fn bare_face(eave_mm: Int, slope_mm: Int) -> Face {
+  Face {
+    name: "Bare",
+    eave_mm,
+    slope_mm,
+    ridge_mm: none,
+    ridge_start_mm: none,
+    rafters: Rafters { first_mm: 300, spacing_mm: 600 },
+    clear_edges_mm: ClearEdges { eave: 0, ridge: 0, left: 0, right: 0 },
+  }
+}
+
+pub fn zone(x_mm: Int, y_mm: Int, width_mm: Int, height_mm: Int, clearance_mm: Int = 0) -> Zone {
+  Zone { name: "Vent", x_mm, y_mm, width_mm, height_mm, clearance_mm }
+}
+
+// Generated faces are built from these, so that they're the size of a house and things collide.
+pub type Across = Int where 0 <= it <= 12_000
+pub type Up = Int where 1 <= it <= 6_000
+pub type Small = Int where 0 <= it <= 900
+pub data SampleZone { x: Across, y: Up, width: Small, height: Small, clearance: Small }
+
+pub data SampleFace {
+  shorter_eave: Across,
+  shorter_ridge: Across,
+  shorter_slope: Small,
+  lean: Small?,
+  first_rafter: Small,
+  rafter_spacing: Small,
+  edges: [Small; 4],
+  obstacles: [SampleZone?; 3],
+  path: SampleZone?,
+}
+
+fn SampleZone.zone(self) -> Zone { zone(@x, @y, @width + 1, @height + 1, @clearance / 2) }
+
+pub fn SampleFace.face(self) -> Face {
+  Face {
+    name: "Sample",
+    eave_mm: 12_001 - @shorter_eave,
+    slope_mm: 6_000 - 4 * @shorter_slope,
+    ridge_mm: 12_000 - @shorter_ridge,
+    ridge_start_mm: @lean.map(lean => 5 * lean - 2_000),
+    rafters: Rafters { first_mm: @first_rafter - 300, spacing_mm: 300 + @rafter_spacing },
+    clear_edges_mm: ClearEdges {
+      eave: @edges[0],
+      ridge: @edges[1],
+      left: @edges[2],
+      right: @edges[3],
+    },
+    obstacles: @obstacles.filter_map(sample => sample.map(each => each.zone())),
+    paths: if @path is some(path) { [path.zone()] } else { [] },
+  }
 }
