@@ -44,6 +44,12 @@ pub fn parse(source: Str) -> Design {
     if face.stray_zone() is some(zone) {
       fail InvalidDesign { message: "faces[{index}]: {zone.name} is outside this face" }
     }
+
+    if face.rafters.spacing_mm > design.mounting.max_span_mm {
+      fail InvalidDesign {
+        message: "faces[{index}]: its rafters are too far apart for max_span_mm",
+      }
+    }
   }
 
   design

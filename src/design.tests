@@ -30,3 +30,8 @@ test "an obstacle or a path that misses its face is refused" {
   expect complaint("8900", "89000") == "faces[0]: Chimney is outside this face"
   expect complaint("5900", "-5900") == "faces[1]: Fire access is outside this face"
 }
+
+test "rafters that the rails can't span are refused" {
+  expect complaint("1250", "599") == "faces[0]: its rafters are too far apart for max_span_mm"
+  expect complaint("1250", "600") == "accepted"
+}

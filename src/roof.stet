@@ -9,6 +9,11 @@ pub type RafterSpacing = Int where 100 <= it <= 100_000
 // Rafters run up the slope. `first_mm` is the x of the center of the leftmost one.
 pub data Rafters { first_mm: Position, spacing_mm: RafterSpacing }
 
+// They're numbered from 0. `at_or_before` is negative to the left of them all.
+pub fn Rafters.x(self, number: Int) -> Int { @first_mm + number * @spacing_mm }
+pub fn Rafters.at_or_after(self, x: Int) -> Int { max(x - @first_mm, 0).ceil_div(@spacing_mm) }
+pub fn Rafters.at_or_before(self, x: Int) -> Int { (x - @first_mm).floor_div(@spacing_mm) }
+
 // The width of the clear path along each edge, measured square to that edge.
 pub data ClearEdges { eave: Margin, ridge: Margin, left: Margin, right: Margin }
 
