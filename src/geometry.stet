@@ -5,6 +5,7 @@ pub data Span { left: Int, right: Int }
 pub data Rect { left: Int, bottom: Int, right: Int, top: Int }
 
 pub fn Span.width(self) -> Int { @right - @left }
+pub fn Span.middle(self) -> Int { @left + @width() / 2 }
 pub fn Rect.width(self) -> Int { @right - @left }
 pub fn Rect.height(self) -> Int { @top - @bottom }
 

@@ -1,0 +1,139 @@
+// Searches for the rows that hold the most panels, and sets panels out in them.
+import ./clearance { FreeRoof }
+import ./equipment { Mounting, Panel }
+import ./geometry { Rect, Span }
+import ./racking { Run }
+import ./roof { Face }
+
+// How the panels of each row are turned. When two styles do equally well, the earlier one is used.
+pub type Style = portrait | landscape | mixed
+
+// A panel's size as it lies on the roof.
+data Shape { width: Int, height: Int }
+
+fn shapes(style: Style, panel: Panel) -> List<Shape> {
+  upright = Shape { width: panel.width_mm, height: panel.length_mm }
+  sideways = Shape { width: panel.length_mm, height: panel.width_mm }
+  match style {
+    :portrait => [upright]
+    :landscape => [sideways]
+    :mixed => [upright, sideways]
+  }
+}
+
+// An unbroken stretch of a row, and how many panels it gets.
+data Slot { shape: Shape, bottom: Int, room: Span, count: Int }
+
+fn slots_in_row(roof: FreeRoof, shape: Shape, bottom: Int, mounting: Mounting) -> List<Slot> {
+  roof.spans(bottom, bottom + shape.height).filter_map(clear => {
+    room = try racking.room_for_rails(clear, roof.face.rafters, mounting)
+    gap = mounting.panel_gap_mm
+    count = (room.width() - 2 * mounting.rail_end_mm + gap) / (shape.width + gap)
+    if count > 0 { Slot { shape, bottom, room, count } } else { none }
+  })
+}
+
+// The best that can be done from some height up, and the row that starts at that height, if any.
+data Choice { panels: Int = 0, runs: Int = 0, row: Shape? = none }
+
+// Each run needs rails and clamps of its own, so fewer runs break a tie.
+fn Choice.score(self) -> (Int, Int) { (@panels, -@runs) }
+
+// Tries a row at every millimeter of the slope, working down from the ridge. A tie goes to the
+// lower row, which keeps the rows together.
+fn best_rows(roof: FreeRoof, shapes: [Shape], mounting: Mounting) -> List<Slot> {
+  slope = roof.face.slope_mm
+  var best = List.filled(slope + 1, Choice {})
+  for bottom in reverse 0..slope {
+    best[bottom] = Choice { ..best[bottom + 1], row: none }
+    for shape in reverse shapes {
+      slots = slots_in_row(roof, shape, bottom, mounting)
+      if slots.is_empty() { continue }
+      above = best[min(bottom + shape.height + mounting.row_gap_mm, slope)]
+      choice = Choice {
+        panels: above.panels + slots.sum(slot => slot.count),
+        runs: above.runs + slots.size,
+        row: shape,
+      }
+
+      if choice.score() >= best[bottom].score() { best[bottom] = choice }
+    }
+  }
+
+  var chosen = List<Slot>(), bottom = 0
+  while bottom < slope {
+    if best[bottom].row is some(shape) {
+      chosen.append(slots_in_row(roof, shape, bottom, mounting))
+      bottom += shape.height + mounting.row_gap_mm
+    } else {
+      bottom += 1
+    }
+  }
+
+  chosen
+}
+
+// The slots go from the eave up, and from left to right.
+pub type Layout { pub readonly style: Style, slots: List<Slot> }
+
+pub fn Layout.capacity(self) -> Size { @slots.sum(slot => slot.count) }
+
+// Returns the best layout in each style that the panel allows.
+pub fn try_layouts(face: Face, panel: Panel, mounting: Mounting) -> List<Layout> {
+  roof = FreeRoof(face)
+  Style.all
+    .filter(style => style == :portrait or panel.allows_landscape)
+    .map(style => Layout { style, slots: best_rows(roof, shapes(style, panel), mounting) })
+}
+
+// Takes panels from the shortest runs, which need the most hardware for each, and highest first.
+fn without_panels(take slots: List<Slot>, excess: Int) -> List<Slot> {
+  var left_to_drop = excess
+  for index in List.filled_by(slots.size, i => i).sorted_by(i => (slots[i].count, -i)) {
+    dropped = min(left_to_drop, slots[index].count)
+    slots[index].count -= dropped
+    left_to_drop -= dropped
+  }
+
+  slots.filter(slot => slot.count > 0)
+}
+
+fn Slot.pitch(self, mounting: Mounting) -> Int { @shape.width + mounting.panel_gap_mm }
+
+// The range in which the first panel's left side may be.
+fn Slot.leeway(self, mounting: Mounting) -> Span {
+  width = @count * @pitch(mounting) - mounting.panel_gap_mm
+  Span {
+    left: @room.left + mounting.rail_end_mm,
+    right: @room.right - mounting.rail_end_mm - width,
+  }
+}
+
+// Lines the panels up in columns with one that starts at `column`, or else centers them.
+fn Slot.run(self, column: Int, mounting: Mounting) -> Run {
+  leeway = @leeway(mounting)
+  pitch = @pitch(mounting)
+  aligned = column + (leeway.middle() - column + pitch / 2).floor_div(pitch) * pitch
+  start = if leeway.left <= aligned <= leeway.right { aligned } else { leeway.middle() }
+  panels = List.filled_by(@count, i => {
+    left = start + i * pitch
+    Rect { left, bottom: @bottom, right: left + @shape.width, top: @bottom + @shape.height }
+  })
+
+  Run { panels, room: @room }
+}
+
+// Sets out `count` panels, in runs that go from the eave up and from left to right.
+pub fn Layout.place(self, count: Size, mounting: Mounting) -> List<Run> {
+  require count <= @capacity()
+
+  slots = without_panels(@slots, @capacity() - count)
+
+  // The longest run of each shape is centered, and sets the columns for the others.
+  var columns = Map<Shape, Int>()
+  for slot in slots.sorted_by(slot => -slot.count) {
+    _ = columns.get_or_insert(slot.shape, slot.leeway(mounting).middle())
+  }
+
+  slots.map(slot => slot.run(columns[slot.shape], mounting))
+}

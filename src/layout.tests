@@ -1,0 +1,74 @@
+import ./samples { SampleFace, bare_face, house, zone }
+
+// The example's panel is 1,722 by 1,134 mm, with 20 mm gaps and 40 mm rail ends.
+fn layouts(face: Face) -> List<Layout> { try_layouts(face, house().panel, house().mounting) }
+fn capacities(face: Face) -> List<Int> { layouts(face).map(layout => Int(layout.capacity())) }
+
+// Gives each portrait run's left, bottom and number of panels.
+fn portrait_runs(face: Face, count: Size) -> List<(Int, Int, Int)> {
+  runs = layouts(face)[0].place(count, house().mounting)
+  runs.map(run => (run.panels[0].left, run.panels[0].bottom, Int(run.panels.size)))
+}
+
+test "rows fit to the millimeter" {
+  expect capacities(bare_face(4_676, 3_464))[0] == 8
+  expect capacities(bare_face(4_675, 3_464))[0] == 6
+  expect capacities(bare_face(4_676, 3_463))[0] == 4
+  expect capacities(bare_face(1_000, 1_000)) == [0, 0, 0]
+}
+
+test "a landscape row can use what portrait rows leave" {
+  expect capacities(bare_face(6_000, 2_900)) == [5, 6, 8]
+}
+
+test "only portrait rows are tried if the panel needs them" {
+  panel = Panel { ..house().panel, allows_landscape: false }
+  tried = try_layouts(bare_face(6_000, 2_900), panel, house().mounting)
+  expect tried.map(layout => layout.style) == [:portrait]
+}
+
+test "a row moves up to pass a vent" {
+  face = Face { ..bare_face(6_000, 2_900), obstacles: [zone(2_000, 400, 100, 100)] }
+  expect portrait_runs(face, 5) == [(125, 500, 5)]
+}
+
+test "panels are left off the shortest run first, and the rest stay in columns" {
+  face = Face { ..bare_face(6_000, 3_464), obstacles: [zone(1_500, 2_500, 100, 100)] }
+  expect portrait_runs(face, 9) == [(125, 0, 5), (125, 1_742, 1), (2_433, 1_742, 3)]
+  expect portrait_runs(face, 7) == [(125, 0, 5), (2_433, 1_742, 2)]
+  expect portrait_runs(face, 0) == []
+}
+
+test "any number that fits is placed on clear roof" (sample: SampleFace, fewer: u8) {
+  face = sample.face()
+  for layout in layouts(face) {
+    count = layout.capacity() - Int(fewer) % (layout.capacity() + 1)
+    panels = layout.place(count, house().mounting).flat_map(run => run.panels)
+    expect panels.size == count
+    expect panels.all(panel => clearance.is_clear(face, panel))
+  }
+}
+
+// Tries every stack of rows that start at a multiple of 150 mm.
+fn most_by_trial(roof: FreeRoof, shapes: [Shape], mounting: Mounting, from: Int) -> Int {
+  var most = 0
+  for bottom in from.round_up(150)..roof.face.slope_mm by 150 {
+    for shape in shapes {
+      count = slots_in_row(roof, shape, bottom, mounting).sum(slot => slot.count)
+      if count == 0 { continue }
+      next = bottom + shape.height + mounting.row_gap_mm
+      most = max(most, count + most_by_trial(roof, shapes, mounting, next))
+    }
+  }
+
+  most
+}
+
+test "no stack of rows on a coarse grid holds more" (sample: SampleFace) {
+  face = Face { ..sample.face(), slope_mm: 4_000 }
+  given = house()
+  for layout in layouts(face) {
+    tried = most_by_trial(FreeRoof(face), shapes(layout.style, given.panel), given.mounting, 0)
+    expect layout.capacity() >= tried
+  }
+}
