@@ -1,10 +1,13 @@
 // solarset DESIGN
 import cli
 import io
+import printf
 import system
 import ./design
+import ./plan { Plan }
+import ./summary
 
-// Checks the roof and equipment figures in the JSON file DESIGN.
+// Plans rooftop solar from the roof and equipment figures in the JSON file DESIGN.
 data Options { design: cli.File }
 
 Options is cli.Cli { design as "DESIGN" }
@@ -18,6 +21,7 @@ fn main() -> u8 {
   options = cli.read<Options>("solarset") catch e { return cli.report(e) }
   source = io.read_text(options.design.path()) catch e { return report(2, e.unquoted()) }
   given = design.parse(source) catch e { return report(2, "{options.design.text()}: {e.message}") }
-  Console.print("The design has {given.faces.size.with_noun("face", "faces")}.")
+  planned = Plan(given) catch e { return report(1, "no system is possible: {e.reason()}") }
+  for line in summary.lines(planned) { Console.print(printf.replace_control_chars(line)) }
   0
 }

@@ -6,9 +6,41 @@ fn with_design(text: Str, scene: fn()) {
   scenarios.run(main, autostart: false, files: [("house.json", text)], scene)
 }
 
-test "a design is read" with scenarios {
+const house_summary = """
+  FOR INSTALLER REVIEW - NOT FOR CONSTRUCTION
+  14 Alder Lane: 25 panels in 3 chains, 10,125 W
+
+  South: 19 panels in landscape rows
+    Panels that fit in each row layout: portrait 15, landscape 19, mixed 19.
+    Chain 1: 10 panels, from 262.86 V hot to 415.19 V cold.
+    Chain 2: 9 panels, from 236.57 V hot to 373.68 V cold.
+
+  West hip: 6 panels in portrait rows
+    Panels that fit in each row layout: portrait 6, landscape 4, mixed 6.
+    Chain 3: 6 panels, from 157.71 V hot to 249.12 V cold.
+
+  """
+
+test "the example is planned and summed up" with scenarios {
   with_design(house_json, () => {
-    expect run_command("house.json") == CommandResult { stdout: "The design has 2 faces.\n" }
+    expect run_command("house.json") == CommandResult { stdout: house_summary }
+  })
+}
+
+test "panels that are left off are accounted for" with scenarios {
+  with_design(house_json.replace(`"inputs": 4`, `"inputs": 1`), () => {
+    printed = run_command("house.json").stdout
+    expect printed.contains("6 panels left off, as the inverter has no free input.")
+    expect printed.contains("West hip: 0 panels\n")
+  })
+}
+
+test "equipment that can't work together gives exit code 1" with scenarios {
+  with_design(house_json.replace("13.9", "21"), () => {
+    expect run_command("house.json") == CommandResult {
+      exit_code: 1,
+      stderr: "solarset: no system is possible: the panel's isc of 21.00 A is more than the inverter's max_isc of 20.00 A\n",
+    }
   })
 }
 

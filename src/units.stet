@@ -13,3 +13,5 @@ pub type Watts = Int where 1 <= it <= 10_000_000
 pub type Celsius = Int where -90 <= it <= 120
 
 pub type Name = Text where not it.is_blank(), "can't be blank"
+
+pub fn panel_count(count: Int) -> Text { count.with_noun("panel", "panels") }

@@ -100,9 +100,9 @@ pub fn split(share: Share, lengths: ChainLengths) -> List<Chain> {
 
 // Why a face gets fewer panels than fit on it.
 pub table Shortfall | reason: Str {
-  voltage           | "no set of chains within the voltage limits can take them"
+  voltage           | "chains within the voltage limits can't take more"
   inputs            | "the inverter has no free input"
-  power             | "they would be more than the inverter's max_panel_watts"
+  power             | "the inverter can't take more power"
 }
 
 pub fn shortfall(capacity: Size, share: Share, chains_in_all: Int, limits: Limits) -> Shortfall? {

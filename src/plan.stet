@@ -1,0 +1,177 @@
+// Puts the layout, the wiring and the racking together. Only this module can make a Plan, so
+// whatever is drawn or listed meets the claims below.
+import ./clearance { covers_only_free_roof, is_clear }
+import ./design { Design }
+import ./geometry { Rect }
+import ./layout { Layout, Style }
+import ./racking { Hardware, Run }
+import ./roof { Face }
+import ./units { Amps, panel_count }
+import ./voltage { ChainLengths }
+import ./wiring { Chain, Limits, Share, Shortfall }
+
+pub type FacePlan {
+  pub readonly face: Face,
+  pub readonly tried: List<Layout>,
+  pub readonly style: Style,
+  pub readonly panels: List<Rect>,  // in wiring order
+  pub readonly chains: List<Chain>,
+  pub readonly first_input: Int,  // The chains go to this input and those after it.
+  pub readonly hardware: Hardware,
+  pub readonly shortfall: Shortfall?,
+}
+  claim every panel in @panels { covers_only_free_roof(@face, panel) }
+  claim every rail in @hardware.rails { covers_only_free_roof(@face, rail) }
+  claim every i in 0..@panels.size {
+    every j in 0..i { not @panels[i].overlaps(@panels[j]) }
+  }
+  claim wiring.has_each_panel_once(@chains, @panels.size)
+
+// How many panels would fit, if they didn't have to be wired.
+pub fn FacePlan.capacity(self) -> Size { best_capacity(@tried) }
+
+pub type Plan { pub readonly design: Design, pub readonly faces: List<FacePlan> }
+  claim @faces.size == @design.faces.size
+    and every i, each in @faces { each.face == @design.faces[i] }
+  claim every each in @faces {
+    every chain in each.chains { voltage.is_within_limits(@design, chain.size) }
+  }
+  claim @faces.sum(each => each.chains.size) <= @design.inverter.inputs
+  claim @faces.sum(each => each.panels.size) * @design.panel.watts
+    <= @design.inverter.max_panel_watts
+  claim @design.panel.isc <= @design.inverter.max_isc
+
+pub type NoPlan =
+  | too_much_current(isc: Amps, limit: Amps)
+  | no_chain_length(ChainLengths)
+  | too_much_power(shortest: Size)
+  | too_little_room(most: Size, shortest: Size)
+
+pub fn NoPlan.reason(self) -> Text {
+  match self {
+    :too_much_current(isc, limit) =>
+      "the panel's isc of {isc} A is more than the inverter's max_isc of {limit} A"
+    :no_chain_length(lengths) => "a chain needs {panel_count(lengths.shortest)} to start when hot, but more than {lengths.longest} would be over the voltage limit when cold"
+    :too_much_power(shortest) =>
+      "the shortest chain, of {panel_count(shortest)}, is more than the inverter's max_panel_watts"
+    :too_little_room(most, shortest) =>
+      "a chain needs {panel_count(shortest)} on one face, but no face has room for more than {most}"
+  }
+}
+
+fn best_capacity(tried: [Layout]) -> Size { tried.map(each => each.capacity()).max() else 0 }
+
+fn inverter_limits(design: Design) -> Limits {
+  (panel, inverter) = (design.panel, design.inverter)
+  if panel.isc > inverter.max_isc { fail NoPlan.too_much_current(panel.isc, inverter.max_isc) }
+
+  lengths = voltage.chain_lengths(design)
+  if lengths.shortest > lengths.longest { fail NoPlan.no_chain_length(lengths) }
+
+  most_panels = inverter.max_panel_watts / panel.watts
+  if most_panels < lengths.shortest { fail NoPlan.too_much_power(lengths.shortest) }
+
+  Limits { lengths, chains: inverter.inputs, panels: most_panels }
+}
+
+// The wire snakes up the face, so that it turns at the end of a row and doesn't cross back.
+fn in_wiring_order(runs: [Run]) -> List<Rect> {
+  var ordered = List<Rect>(), is_leftward = false
+  for row in runs.chunks_by(run => run.panels[0].bottom) {
+    across = row.flat_map(run => run.panels)
+    ordered.append(if is_leftward { across.reversed() } else { across })
+    is_leftward = not is_leftward
+  }
+
+  ordered
+}
+
+// This needs the rows in order, so that each panel is only compared with those that are level.
+fn are_apart(areas: [Rect]) -> Bool {
+  claim if result {
+    every i in 0..areas.size {
+      every j in 0..i { not areas[i].overlaps(areas[j]) }
+    }
+  }
+
+  var level_from = 0
+  for i, area in areas {
+    invariant level_from <= i
+    invariant every j in 0..level_from { areas[j].top <= areas[i - 1].bottom }
+
+    if i > 0 and area.bottom < areas[i - 1].bottom { return false }
+    while level_from < i and areas[level_from].top <= area.bottom { level_from += 1 }
+    for j in level_from..i {
+      if area.overlaps(areas[j]) { return false }
+    }
+  }
+
+  true
+}
+
+fn plan_face(
+  design: Design,
+  face: Face,
+  tried: [Layout],
+  share: Share,
+  lengths: ChainLengths,
+  first_input: Int,
+  shortfall: Shortfall?,
+) -> FacePlan {
+  proved require wiring.can_split(share, lengths)
+  claim result.face == face
+  claim result.panels.size == share.panels and result.chains.size == share.chains
+  claim every chain in result.chains { lengths.shortest <= chain.size <= lengths.longest }
+
+  chosen = tried.first_where(each => each.capacity() >= share.panels)
+    else panic("a share is no more than the best layout holds")
+  runs = chosen.place(share.panels, design.mounting)
+  placed = in_wiring_order(runs)
+  var hardware = Hardware {}
+  for run in runs { hardware.mount(run, face.rafters, design.mounting) }
+
+  // The search isn't proved, so what it proposes is checked.
+  is_sound = placed.size == share.panels
+    and placed.all(panel => is_clear(face, panel))
+    and hardware.rails.all(rail => is_clear(face, rail))
+    and are_apart(placed)
+  if not is_sound {
+    panic("the layout search proposed a layout that breaks the rules")
+  }
+
+  FacePlan {
+    face,
+    tried: copy tried,
+    style: chosen.style,
+    panels: placed,
+    chains: wiring.split(share, lengths),
+    first_input,
+    hardware,
+    shortfall,
+  }
+}
+
+pub fn Plan.new(design: Design) -> Plan {
+  claim if succeeds { result.design == design }
+
+  limits = inverter_limits(design)
+  tried = design.faces.map(face => layout.try_layouts(face, design.panel, design.mounting))
+  capacities = tried.map(layouts => best_capacity(layouts))
+  shares = wiring.share_out(capacities, limits)
+  chains_in_all = shares.sum(share => share.chains)
+  if chains_in_all == 0 {
+    most = capacities.max() else panic("a design has a face")
+    fail NoPlan.too_little_room(most, limits.lengths.shortest)
+  }
+
+  var faces = List<FacePlan>(), first_input = 1
+  for i, share in shares {
+    shortfall = wiring.shortfall(capacities[i], share, chains_in_all, limits)
+    faces.push(
+      plan_face(design, design.faces[i], tried[i], share, limits.lengths, first_input, shortfall)
+    )
+    first_input += share.chains
+  }
+
+  Plan { design, faces }
+}
