@@ -1,16 +1,19 @@
-// solarset DESIGN
+// solarset DESIGN FOLDER
 import cli
+import error
 import io
 import printf
 import system
 import ./design
+import ./drawing_set
 import ./plan { Plan }
 import ./summary
 
-// Plans rooftop solar from the roof and equipment figures in the JSON file DESIGN.
-data Options { design: cli.File }
+// Plans rooftop solar from the roof and equipment figures in the JSON file DESIGN, and
+// writes the drawing set to FOLDER, in place of any earlier set there.
+data Options { design: cli.File, folder: cli.File }
 
-Options is cli.Cli { design as "DESIGN" }
+Options is cli.Cli { design as "DESIGN", folder as "FOLDER" }
 
 // Prints the message on standard error, with any control characters escaped, and returns the code.
 fn report(exit_code: u8, message: Str) -> u8 {
@@ -22,6 +25,19 @@ fn main() -> u8 {
   source = io.read_text(options.design.path()) catch e { return report(2, e.unquoted()) }
   given = design.parse(source) catch e { return report(2, "{options.design.text()}: {e.message}") }
   planned = Plan(given) catch e { return report(1, "no system is possible: {e.reason()}") }
+
+  folder = options.folder.text()
+  documents = drawing_set.documents(planned)
+  drawing_set.save(options.folder.path(), documents) catch e {
+    return report(3, match e {
+      drawing_set.FolderInUse(found) =>
+        "{folder} wasn't replaced, as {found.name} in it isn't part of a drawing set"
+      io.Error(failure) => failure.unquoted()
+      error.Error(failure) => "couldn't write {folder}: {failure}"
+    })
+  }
+
   for line in summary.lines(planned) { Console.print(printf.replace_control_chars(line)) }
+  Console.print("\nWrote {documents.map(document => document.name).join(", ")}.")
   0
 }

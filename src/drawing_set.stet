@@ -1,0 +1,82 @@
+// The files of a drawing set, and the folder that holds them.
+import file_trees
+import io
+import markup
+import system
+import ./parts
+import ./parts_sheet
+import ./plan { Plan }
+import ./sheet { Sheet }
+import ./summary
+
+pub data Document { name: Text, contents: Text }
+
+fn sheets(planned: Plan) -> List<(Text, Sheet)> { [("parts.svg", parts_sheet.draw(planned))] }
+
+// One file with every sheet in it, to send or to print.
+fn all_sheets(title: Str, pictures: [Html]) -> Html {
+  """
+    <!doctype html>
+    <html lang="en">
+    <meta charset="utf-8">
+    <title>{title}: rooftop solar drawing set</title>
+    <style>
+      svg \{ display: block; margin: 1em auto; max-width: 100%; height: auto }
+      @media print \{ svg \{ margin: 0 auto; max-height: 98vh } svg + svg \{ break-before: page } }
+    </style>
+    {pictures}</html>
+
+    """
+}
+
+pub fn documents(planned: Plan) -> List<Document> {
+  drawn = sheets(planned)
+  var all = List<Document>(), pictures = List<Html>()
+  for index, (name, page) in drawn {
+    picture = page.svg(index + 1, drawn.size)
+    all.push(Document { name, contents: picture.xml() })
+    pictures.push(picture)
+  }
+
+  all + [
+    Document { name: "parts.csv", contents: parts.to_csv(planned) },
+    Document { name: "all.html", contents: all_sheets(planned.design.title, pictures).into_text() },
+  ]
+}
+
+fn is_document_name(name: Str) -> Bool { name is "parts.svg" | "parts.csv" | "all.html" }
+
+// Returns a name in the folder that isn't part of an earlier set.
+fn foreign_entry(folder: Path) -> Text? {
+  entries = io.list(folder) catch io.Error { reason: :missing, .. } { return none }
+  for entry in entries {
+    if entry.stat.kind is not :file or not is_document_name(entry.name) { return entry.name }
+
+    // Another run may have just replaced the set with one that has fewer sheets.
+    contents = io.read("{folder}/{entry.name}") catch io.Error { reason: :missing, .. } { continue }
+    if not contents.contains(summary.review_mark) { return entry.name }
+  }
+
+  none
+}
+
+pub data FolderInUse { name: Text }
+
+// The folder is replaced whole, so that it never has one plan's drawings and another's parts list.
+pub fn save(folder: Path, all: [Document]) {
+  claim before file_trees.save_tree_with(_, _, _) { foreign_entry returned none }
+
+  if foreign_entry(folder) is some(name) { fail FolderInUse { name } }
+
+  options = system.TreeOptions {
+    max_total_bytes: Size.largest(),
+    mode: 0o666,
+    replace_target: true,
+  }
+
+  file_trees.save_tree_with(folder, options, (edit tree) => {
+    for document in all {
+      tree.add_file(document.name, fill: add => add(document.contents))
+    }
+  })
+}
