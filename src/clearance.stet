@@ -70,15 +70,23 @@ proof fn square_both_sides(cross: Int, clear: Int, length: Int, length_squared: 
   }
 }
 
+// The inner sides of the paths along the left and right edges, which cross near a peak.
+pub fn side_limits(face: Face, bottom: Int, top: Int) -> Span {
+  clear = face.clear_edges_mm
+  right_lean = face.eave_mm - face.ridge_right()
+  Span {
+    left: inset(face.ridge_left(), face.slope_mm, clear.left, bottom, top),
+    right: face.eave_mm - inset(right_lean, face.slope_mm, clear.right, bottom, top),
+  }
+}
+
 // Returns the stretch between the side paths for a row at this height, if there is one.
-pub fn between_edges(face: Face, bottom: Int, top: Int) -> Span? {
+fn between_edges(face: Face, bottom: Int, top: Int) -> Span? {
   clear = face.clear_edges_mm
   if bottom < clear.eave or top > face.slope_mm - clear.ridge { return none }
 
-  right_lean = face.eave_mm - face.ridge_right()
-  left = inset(face.ridge_left(), face.slope_mm, clear.left, bottom, top)
-  right = face.eave_mm - inset(right_lean, face.slope_mm, clear.right, bottom, top)
-  if left <= right { Span { left, right } } else { none }
+  room = side_limits(face, bottom, top)
+  if room.left <= room.right { room } else { none }
 }
 
 pub fn is_clear(face: Face, area: Rect) -> Bool {

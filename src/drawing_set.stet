@@ -6,12 +6,16 @@ import system
 import ./parts
 import ./parts_sheet
 import ./plan { Plan }
+import ./roof_sheet
 import ./sheet { Sheet }
 import ./summary
 
 pub data Document { name: Text, contents: Text }
 
-fn sheets(planned: Plan) -> List<(Text, Sheet)> { [("parts.svg", parts_sheet.draw(planned))] }
+fn sheets(planned: Plan) -> List<(Text, Sheet)> {
+  List.filled_by(planned.faces.size, i => ("roof-{i + 1}.svg", roof_sheet.draw(planned, i)))
+    + [("parts.svg", parts_sheet.draw(planned))]
+}
 
 // One file with every sheet in it, to send or to print.
 fn all_sheets(title: Str, pictures: [Html]) -> Html {
@@ -44,7 +48,11 @@ pub fn documents(planned: Plan) -> List<Document> {
   ]
 }
 
-fn is_document_name(name: Str) -> Bool { name is "parts.svg" | "parts.csv" | "all.html" }
+fn is_document_name(name: Str) -> Bool {
+  name is "parts.svg" | "parts.csv" | "all.html"
+    or (name.starts_with("roof-")
+      and name.trim_prefix("roof-").trim_suffix(".svg").to_u64() is not none)
+}
 
 // Returns a name in the folder that isn't part of an earlier set.
 fn foreign_entry(folder: Path) -> Text? {
