@@ -14,6 +14,7 @@ pub type FacePlan {
   pub readonly face: Face,
   pub readonly tried: List<Layout>,
   pub readonly style: Style,
+  pub readonly runs: List<Run>,
   pub readonly panels: List<Rect>,  // in wiring order
   pub readonly chains: List<Chain>,
   pub readonly first_input: Int,  // The chains go to this input and those after it.
@@ -143,6 +144,7 @@ fn plan_face(
     face,
     tried: copy tried,
     style: chosen.style,
+    runs,
     panels: placed,
     chains: wiring.split(share, lengths),
     first_input,

@@ -6,10 +6,18 @@ test "the face, its obstacles and their clearances are drawn in millimeters" {
   expect drawn(1).contains("0,0 10200,0 7200,4300 3000,4300")
   expect drawn(0).contains(`class="obstacle" x="8900" y="4100" width="900" height="700"`)
   expect drawn(0).contains(`class="path" x="8600" y="3800" width="1500" height="1300"`)
-  expect drawn(0).count("stroke-dasharray") == 19
+  expect drawn(0).count("stroke-dasharray") == 19 + 1  // The key has a rafter too.
 }
 
 test "each obstacle and path is tagged and listed" {
   expect drawn(0).contains(">X2<") and drawn(1).contains(">P1<")
   expect drawn(0).contains("X1 Chimney: 900 by 700 at x 8900, y 4100, with 300 clear all around.")
+}
+
+test "each panel is tagged with its chain, and the chains count on from face to face" {
+  for (index, input, size) in [(0, 1, 10), (0, 2, 9), (1, 3, 6)] {
+    svg = drawn(index)
+    for position in 1..=size { expect svg.count(">{input}.{position}<") == 1 }
+    expect not svg.contains(">{input}.{size + 1}<")
+  }
 }

@@ -11,7 +11,6 @@ const max_height = 560
 
 pub const path_fill = "#fbe3b3"
 pub const obstacle_fill = "#52606d"
-pub const rafter_color = "#a9886a"
 
 // Where a face is on its sheet. `scale` is in pixels per millimeter.
 pub type View { bounds: Rect, left: Int, top: Int, scale: F64 }
@@ -81,14 +80,18 @@ fn clear_paths(face: Face) -> List<Html> {
   along_edges + (face.obstacles + face.paths).map(zone => rect("path", zone.keep_out(), path_fill))
 }
 
+// `pixel` is the size of one, in the same units as the rest.
+pub fn rafter(x: Int, bottom: Int, top: Int, pixel: Int) -> Html {
+  """
+    <line x1="{x}" y1="{bottom}" x2="{x}" y2="{top}" stroke="#a9886a" stroke-dasharray="{6 * pixel} {4 * pixel}"/>
+
+    """
+}
+
 fn View.rafters(self, face: Face) -> List<Html> {
-  dashes = "{@millimeters(6)} {@millimeters(4)}"
   var lines = List<Html>()
   for number in face.rafters.at_or_after(@bounds.left)..=face.rafters.at_or_before(@bounds.right) {
-    x = face.rafters.x(number)
-    lines.push(
-      "<line x1='{x}' y1='0' x2='{x}' y2='{face.slope_mm}' stroke='{rafter_color}' stroke-dasharray='{dashes}'/>\n"
-    )
+    lines.push(rafter(face.rafters.x(number), 0, face.slope_mm, @millimeters(1)))
   }
 
   lines
@@ -135,13 +138,21 @@ pub fn View.dimensions(self, face: Face) -> List<Html> {
     + @width_mark("Ridge", face.ridge_left(), face.ridge_right(), top - 14, top - 21)
 }
 
-// Marks the middle of the part of an area that's in view.
-pub fn View.tag(self, area: Rect, text: Str, color: Str) -> Html {
-  middle = Point {
+// Returns the pixel in the middle of the part of an area that's in view.
+fn View.middle(self, area: Rect) -> Point {
+  Point {
     x: @x((max(area.left, @bounds.left) + min(area.right, @bounds.right)) / 2),
     y: @y((max(area.bottom, @bounds.bottom) + min(area.top, @bounds.top)) / 2),
   }
+}
 
+pub fn View.link(self, from: Rect, to: Rect, color: Str) -> Html {
+  (start, end) = (@middle(from), @middle(to))
+  line(start.x, start.y, end.x, end.y, color, 2)
+}
+
+pub fn View.tag(self, area: Rect, text: Str, color: Str) -> Html {
+  middle = @middle(area)
   half = 4 + 7 * text.size / 2
   name =
     label(middle.x, middle.y + 4, text, Font { size: 11, is_bold: true, color, anchor: :middle })
