@@ -2,7 +2,7 @@
   "title": "14 Alder Lane",
   "temperatures": { "coldest_c": -18, "hottest_panel_c": 70 },
   "panel": {
-    "model": "Example 405 W",
+    "model": "Example M108",
     "length_mm": 1722,
     "width_mm": 1134,
     "watts": 405,

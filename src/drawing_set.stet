@@ -9,12 +9,13 @@ import ./plan { Plan }
 import ./roof_sheet
 import ./sheet { Sheet }
 import ./summary
+import ./wiring_sheet
 
 pub data Document { name: Text, contents: Text }
 
 fn sheets(planned: Plan) -> List<(Text, Sheet)> {
   List.filled_by(planned.faces.size, i => ("roof-{i + 1}.svg", roof_sheet.draw(planned, i)))
-    + [("parts.svg", parts_sheet.draw(planned))]
+    + [("wiring.svg", wiring_sheet.draw(planned)), ("parts.svg", parts_sheet.draw(planned))]
 }
 
 // One file with every sheet in it, to send or to print.
@@ -49,7 +50,7 @@ pub fn documents(planned: Plan) -> List<Document> {
 }
 
 fn is_document_name(name: Str) -> Bool {
-  name is "parts.svg" | "parts.csv" | "all.html"
+  name is "wiring.svg" | "parts.svg" | "parts.csv" | "all.html"
     or (name.starts_with("roof-")
       and name.trim_prefix("roof-").trim_suffix(".svg").to_u64() is not none)
 }

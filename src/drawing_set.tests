@@ -56,6 +56,9 @@ test "the symbols in the files, their keys and both parts lists have the same co
     }
 
     expect row.total == total
+    if name == "panel" {
+      expect contents(all, "wiring.svg").count(`<rect class="panel"`) == total
+    }
 
     // On the sheet, the quantity is the text just before the item's name.
     (before, _) = contents(all, "parts.svg").cut_text(">{item}<")

@@ -21,7 +21,7 @@ const house_summary = """
     Panels that fit in each row layout: portrait 6, landscape 4, mixed 6.
     Chain 3: 6 panels, from 157.71 V hot to 249.12 V cold.
 
-  Wrote roof-1.svg, roof-2.svg, parts.svg, parts.csv, all.html.
+  Wrote roof-1.svg, roof-2.svg, wiring.svg, parts.svg, parts.csv, all.html.
 
   """
 
