@@ -1,0 +1,166 @@
+#!/usr/bin/env python3
+"""Runs the built program on random designs and on the largest, and audits the files it writes.
+
+The rules are worked out again from SPEC.md, the design and the files alone.
+"""
+import collections
+import csv
+import json
+import math
+import os
+import random
+import re
+import subprocess
+import xml.etree.ElementTree as xml
+from fractions import Fraction
+
+HOUSE = os.path.join(os.path.dirname(__file__), "..", "examples", "house.json")
+ITEMS = {"panel": "Panels", "rail": "Rails", "mid_clamp": "Mid clamps",
+         "end_clamp": "End clamps", "foot": "Feet", "splice": "Splices"}
+
+
+def house():
+    with open(HOUSE) as file:
+        return json.load(file)
+
+
+def read_sheet(name):
+    """Returns the sheet's rectangles by class, as (left, bottom, right, top), and its texts."""
+    rects, texts = collections.defaultdict(list), []
+    for _, node in xml.iterparse("set/" + name):
+        if node.get("class"):
+            x, y, width, height = (int(node.get(key)) for key in ("x", "y", "width", "height"))
+            rects[node.get("class")].append((x, y, x + width, y + height))
+        elif node.tag.endswith("}text"):
+            texts.append(node.text)
+        node.clear()
+    assert any("FOR INSTALLER REVIEW" in text for text in texts)
+    return rects, texts
+
+
+def overlap(a, b):
+    return a[0] < b[2] and b[0] < a[2] and a[1] < b[3] and b[1] < a[3]
+
+
+def check_clear(face, areas):
+    eave, slope = face["eave_mm"], face["slope_mm"]
+    start, clear = face["ridge_start_mm"], face["clear_edges_mm"]
+    corners = [(0, 0), (eave, 0), (start + face["ridge_mm"], slope), (start, slope)]
+    sides = [(corners[1], corners[2], clear["right"]), (corners[3], corners[0], clear["left"])]
+    for left, bottom, right, top in areas:
+        assert clear["eave"] <= bottom and top <= slope - clear["ridge"]
+        for (x1, y1), (x2, y2), width in sides:
+            for x, y in ((left, bottom), (left, top), (right, bottom), (right, top)):
+                inside = (x2 - x1) * (y - y1) - (y2 - y1) * (x - x1)
+                assert inside >= width * math.hypot(x2 - x1, y2 - y1)
+    for zone in face["obstacles"] + face["paths"]:
+        x, y, extra = zone["x_mm"], zone["y_mm"], zone["clearance_mm"]
+        out = (x - extra, y - extra, x + zone["width_mm"] + extra, y + zone["height_mm"] + extra)
+        assert not any(overlap(out, area) for area in areas)
+
+
+def check_support(face, mounting, rects):
+    """Joins spliced rails into lines, and checks the feet under each."""
+    feet, lines = collections.defaultdict(list), []
+    for left, bottom, right, top in rects["foot"]:
+        feet[(bottom + top) // 2].append((left + right) // 2)
+    for left, bottom, right, top in sorted(rects["rail"], key=lambda rail: (rail[1], rail[0])):
+        assert 0 < right - left <= mounting["rail_length_mm"]
+        y = (bottom + top) // 2
+        if lines and lines[-1][0] == y and lines[-1][2] == left:
+            lines[-1][2] = right
+        else:
+            lines.append([y, left, right])
+    assert len(rects["rail"]) - len(lines) == len(rects["splice"])
+    assert 2 * len(lines) == len(rects["end_clamp"])
+    first, spacing = face["rafters"]["first_mm"], face["rafters"]["spacing_mm"]
+    for y, left, right in lines:
+        xs = sorted(x for x in feet[y] if left < x < right)
+        assert len(xs) >= 2 and all(x >= first and (x - first) % spacing == 0 for x in xs)
+        assert max(xs[0] - left, right - xs[-1]) <= mounting["max_overhang_mm"]
+        assert all(b - a <= mounting["max_span_mm"] for a, b in zip(xs, xs[1:]))
+
+
+def check_voltage(design, size):
+    panel, inverter = design["panel"], design["inverter"]
+    for celsius in design["temperatures"].values():
+        def volts(name):
+            percent = Fraction(str(panel[name + "_percent_per_c"]))
+            return size * Fraction(str(panel[name])) * (1 + percent / 100 * (celsius - 25))
+        assert volts("voc") <= inverter["max_volts"]
+        assert inverter["tracking_min_volts"] <= volts("vmp") <= inverter["tracking_max_volts"]
+
+
+def audit(design):
+    """Returns the number of panels, which is 0 if the program finds no system."""
+    with open("design.json", "w") as file:
+        json.dump(design, file)
+    run = subprocess.run([os.environ["PROGRAM"], "design.json", "set"], capture_output=True)
+    if run.returncode == 1 and b"no system is possible" in run.stderr:
+        return 0
+    assert run.returncode == 0, run.stderr
+
+    drawn = collections.Counter()
+    for number, face in enumerate(design["faces"], 1):
+        rects, _ = read_sheet(f"roof-{number}.svg")
+        check_clear(face, rects["panel"] + rects["rail"])
+        check_support(face, design["mounting"], rects)
+        for left, bottom, right, top in rects["panel"]:
+            size = sorted([right - left, top - bottom])
+            assert size == [design["panel"]["width_mm"], design["panel"]["length_mm"]]
+        drawn.update({kind: len(rects[kind]) for kind in ITEMS})
+
+    with open("set/parts.csv", encoding="utf-8-sig", newline="") as file:
+        listed = {row["Item"]: int(row["Quantity"]) for row in csv.DictReader(file)}
+    assert all(drawn[kind] == listed[item] for kind, item in ITEMS.items())
+
+    rects, texts = read_sheet("wiring.svg")
+    tags = [text for text in texts if re.fullmatch(r"\d+\.\d+", text)]
+    assert len(rects["panel"]) == len(tags) == len(set(tags)) == drawn["panel"]
+    chains = collections.Counter(tag.split(".")[0] for tag in tags)
+    assert len(chains) <= design["inverter"]["inputs"]
+    assert len(tags) * design["panel"]["watts"] <= design["inverter"]["max_panel_watts"]
+    for size in set(chains.values()):
+        check_voltage(design, size)
+    return len(tags)
+
+
+def random_face(between, eave, slope, obstacles):
+    def zone():
+        return {"name": "Vent <&>", "x_mm": between(0, eave - 1), "y_mm": between(0, slope - 1),
+                "width_mm": between(1, 1000), "height_mm": between(1, 1000),
+                "clearance_mm": between(0, 300)}
+    return {"name": "Face\u0007", "eave_mm": eave, "slope_mm": slope,
+            "ridge_mm": between(0, 15000), "ridge_start_mm": between(-4000, 6000),
+            "rafters": {"first_mm": between(-4000, 900), "spacing_mm": between(300, 900)},
+            "clear_edges_mm": {edge: between(0, 900) for edge in ("eave", "ridge", "left", "right")},
+            "obstacles": [zone() for _ in range(obstacles)], "paths": [zone()]}
+
+
+def random_design(between):
+    design = house()
+    design["temperatures"] = {"coldest_c": between(-45, 10), "hottest_panel_c": between(40, 90)}
+    design["panel"].update(length_mm=between(1200, 2400), width_mm=between(500, 1200),
+                           voc=between(3200, 5500) / 100, voc_percent_per_c=-between(200, 400) / 1000)
+    design["inverter"].update(tracking_min_volts=between(40, 250), inputs=between(1, 6),
+                              max_panel_watts=between(3000, 30000))
+    design["mounting"].update(rail_length_mm=between(1500, 6000), max_span_mm=between(900, 2000),
+                              max_overhang_mm=between(40, 700), panel_gap_mm=between(0, 30))
+    design["faces"] = [random_face(between, between(2000, 15000), between(2000, 8000), between(0, 5))
+                       for _ in range(between(1, 3))]
+    return design
+
+
+def largest_design(between):
+    """The longest face with the most inputs, and 200 obstacles."""
+    design = house()
+    design["inverter"].update(inputs=1000, max_panel_watts=10_000_000)
+    face = random_face(between, 100_000, 100_000, 200)
+    design["faces"] = [{**face, "ridge_mm": 100_000, "ridge_start_mm": 0}]
+    return design
+
+
+between = random.Random(2).randint
+counts = [audit(random_design(between)) for _ in range(150)]
+assert sum(count > 0 for count in counts) > 100, "too few designs were planned to show much"
+assert audit(largest_design(between)) > 3000

@@ -1,0 +1,31 @@
+#!/bin/sh
+# Tries the built program, $PROGRAM, on the README's example and on real folders.
+set -eu
+house=$(dirname "$0")/../examples/house.json
+
+expect_exit() {
+  expected=$1
+  shift
+  code=0
+  "$PROGRAM" "$@" > out 2> err || code=$?
+  [ "$code" = "$expected" ] || { echo "$*: exit code $code, not $expected: $(cat err)"; exit 1; }
+}
+
+expect_exit 0 "$house" drawings
+grep -q '25 panels in 3 chains' out
+[ "$(echo drawings/*)" = "drawings/all.html drawings/parts.csv drawings/parts.svg drawings/roof-1.svg drawings/roof-2.svg drawings/wiring.svg" ]
+
+# A sheet of an earlier set doesn't outlive it.
+cp drawings/roof-2.svg drawings/roof-3.svg
+expect_exit 0 "$house" drawings/
+[ ! -e drawings/roof-3.svg ]
+
+# Nothing else is ever replaced.
+cp "$house" mine.json
+expect_exit 3 mine.json .
+expect_exit 3 mine.json mine.json
+cmp "$house" mine.json
+
+expect_exit 2 missing.json drawings
+expect_exit 2 "$house"
+expect_exit 0 --help
