@@ -59,6 +59,8 @@ fn is_document_name(name: Str) -> Bool {
 fn foreign_entry(folder: Path) -> Text? {
   entries = io.list(folder) catch io.Error { reason: :missing, .. } { return none }
   for entry in entries {
+    // A file manager leaves these behind when someone only looks at the drawings.
+    if entry.stat.kind is :file and entry.name is ".DS_Store" | "Thumbs.db" { continue }
     if entry.stat.kind is not :file or not is_document_name(entry.name) { return entry.name }
 
     // Another run may have just replaced the set with one that has fewer sheets.

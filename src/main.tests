@@ -76,6 +76,14 @@ test "a new set replaces an earlier one" with scenarios {
   })
 }
 
+test "a set that has been opened in a file manager can still be replaced" with scenarios {
+  name = each(".DS_Store", "Thumbs.db")
+  with_earlier_set(() => {
+    write_file("set/{name}", "thumbnails")
+    expect run_command("smaller.json set").exit_code == 0
+  })
+}
+
 test "a folder with other files in it is left alone" with scenarios {
   name = each("quote.pdf", "parts.csv")
   with_earlier_set(() => {
