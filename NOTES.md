@@ -19,3 +19,26 @@ SPEC.md is a short brief. These are the choices that its owner is likeliest to w
 5. The drawings and the parts list show the same numbers of panels, rails and clamps.
 6. Every rail stands on rafters, within the span and overhang that its maker allows.
 7. Everything that I take to an installer is marked for their review.
+
+## Other rules that a user would notice
+- A row keeps one height and one orientation across its whole face, though obstacles may split it.
+- A face uses portrait rows if they hold all the panels that get wired there, or else landscape
+  rows, and mixed rows only if neither does.
+- A chain stays on one face, and snakes along the rows from the lower left. A face's chains differ
+  in length by one panel at most.
+- Panels that can't be wired come off the shortest runs first, and the highest of those.
+- A face with no panels still gets a drawing.
+- Each run of panels has two level rails, a quarter of the way in from its top and bottom. A rail is
+  lengthened to the next rafter if it would overhang too far or have only one foot.
+- A "rail" in the counts is one cut piece. Offcuts aren't reused.
+- A panel may touch the boundary of a path or a clearance, and a voltage may equal its limit.
+- The voltages that are shown are rounded to 0.01 V, toward the limit that they have to meet.
+- A ridge that's centered over its eave is placed to the nearest whole millimeter.
+- These are refused as mistakes: an unknown field, an obstacle or a path that's beyond its face's
+  length or height, rafters further apart than the rails can span, and a figure outside its range.
+  Distances go up to 100 m, a panel's sides are 100 mm to 5 m, voltages are 1 to 2,000 V with two
+  decimal places, and an inverter has up to 1,000 inputs.
+- If the input is refused or no system is possible, an earlier set in the folder stays as it was.
+- A file counts as part of an earlier set if it has one of the set's names and the review mark, even
+  if someone has edited it. .DS_Store and Thumbs.db are removed with the set.
+- The folder is made if it's missing, but its parent has to exist.

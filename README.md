@@ -1,4 +1,76 @@
 # solarset
 
-Turns roof measurements and equipment figures into a solar panel layout, series chains and a parts
-list, for a homeowner to take to installers. examples/house.json shows the input.
+Turns roof measurements and equipment figures into a drawing set that a homeowner can take to solar
+installers. It tries portrait, landscape and mixed rows on each roof face, joins the panels into
+series chains, and places the rails, feet and clamps. All that it writes is marked for an
+installer's review, and isn't for construction.
+
+    stet build
+    tmp/main examples/house.json drawings
+
+That prints a summary (25 panels in 3 chains), and writes these to the folder `drawings`:
+
+| File | What it is |
+|-|-|
+| roof-1.svg, roof-2.svg, … | each face to scale, with its panels, chains, hardware and measurements |
+| wiring.svg | each chain, its input on the inverter, and its voltages when cold and hot |
+| parts.svg, parts.csv | the parts list, as a sheet and for a spreadsheet |
+| all.html | every sheet in one file, to send or to print from a browser |
+
+Running it again replaces the whole set. It refuses a folder that has anything else in it. It exits
+with 1 if no system is possible, 2 for a mistake in the input, and 3 if it can't write the folder.
+
+## Describing your house
+Copy [examples/house.json](examples/house.json), and put in your own figures. Distances are whole
+millimeters (an inch is 25.4), measured along the roof's surface. As you face a roof from the
+ground, x goes right from the left end of its eave, and y goes up the slope.
+
+| Field | Meaning |
+|-|-|
+| **temperatures** | |
+| `coldest_c` | the record low where you live |
+| `hottest_panel_c` | the hottest that a panel gets, often 35 °C above the record high |
+| **panel** | |
+| `model`, `length_mm`, `width_mm`, `watts` | from the data sheet |
+| `voc`, `vmp`, `isc` | open-circuit volts, maximum-power volts and short-circuit amps, at STC |
+| `voc_percent_per_c`, `vmp_percent_per_c` | temperature coefficients in %/°C, which are negative. If there's none for Vmp, the one for Pmax is the usual stand-in |
+| `allows_landscape` | optional. Make it `false` if the panel can't be clamped on its short sides |
+| **inverter** | |
+| `model`, `max_volts` | its name, and its maximum DC voltage |
+| `tracking_min_volts`, `tracking_max_volts` | its MPPT range. If its start-up voltage is above the minimum, use that |
+| `inputs`, `max_isc` | the number of MPPT inputs, and the short-circuit amps that each can take |
+| `max_panel_watts` | the most DC power that may be connected |
+| **mounting** | |
+| `rail_length_mm` | the length that rails are sold in |
+| `rail_end_mm` | how far a rail has to reach past its last panel and its last foot |
+| `max_span_mm`, `max_overhang_mm` | the most rail between two feet, and beyond the last one |
+| `panel_gap_mm`, `row_gap_mm` | the gaps between panels in a row, and between rows |
+| **faces** | Leave out any that's shaded, since sun isn't taken into account. |
+| `name`, `eave_mm`, `slope_mm` | the length of the eave, and the distance straight up the roof to the ridge |
+| `ridge_mm`, `ridge_start_mm` | optional, for a hip or a valley: the ridge's length (0 for a triangle), and the x of its left end if it isn't centered |
+| `rafters` | `first_mm`, the x of the leftmost rafter's center, and `spacing_mm` |
+| `clear_edges_mm` | the width of the clear path along the `eave`, `ridge`, `left` and `right` edges |
+| `obstacles`, `paths` | optional lists of rectangles to keep off. Each has a `name`, the `x_mm` and `y_mm` of its lower left corner, `width_mm`, `height_mm` and an optional `clearance_mm` all around |
+
+## How far you can rely on it
+**Proved, for every plan**
+- Each chain's open-circuit voltage is within the inverter's maximum, and its working voltage is
+  within the tracking range, at both temperature extremes and between them. That takes voltage to
+  change in a straight line with temperature, as data sheets do.
+- Every panel belongs to exactly one chain.
+- There are no more chains than inputs, and no more power or current than the inverter takes.
+- Each line of rails has at least two feet, all on rafters, within the span and overhang limits.
+  Cutting a line into rails, and putting them and the feet on the roof, is only tested.
+
+**Checked on every run,** before anything is written. The search for a layout isn't proved, but
+it's proved that these hold if the check passes.
+- No panel or rail covers an obstacle, its clearance or a clear path, or goes over an edge.
+- No two panels overlap, and as many are placed as were wired.
+
+**Only tested**
+- The drawings and the parts list show the same counts. It's proved that one roof symbol is made for
+  each part that the list counts, but writing them to the files is tested, by reading those back.
+- The drawings show the plan correctly, and every file has the review mark.
+- The layout has the most panels that rows across the whole face can hold, and no other choice of
+  chains wires more.
+- Reading the input, and replacing the folder whole or not at all, even in a power cut.
