@@ -53,8 +53,6 @@ fn inset(lean: Int, rise: Length, clear: Margin, bottom: Int, top: Int) -> Int {
       if x >= least { is_inside_edge(lean, rise, clear, x, y) }
     }
   } by {
-    prove y * lean <= max(bottom * lean, top * lean)
-    prove x * rise >= least * rise
     square_both_sides(x * rise - y * lean, clear, edge_length, rise * rise + lean * lean)
   }
 
