@@ -70,6 +70,7 @@ it's proved that these hold if the check passes.
 **Only tested**
 - The drawings and the parts list show the same counts. It's proved that one roof symbol is made for
   each part that the list counts, but writing them to the files is tested, by reading those back.
+- Each panel is given the data sheet's size, and a ridge's ends are worked out correctly.
 - The drawings show the plan correctly, and every file has the review mark.
 - The layout has the most panels that rows across the whole face can hold, and no other choice of
   chains wires more.
