@@ -152,8 +152,27 @@ fn plan_face(
   }
 }
 
+spec fn FacePlan.share(self) -> Share { Share { panels: @panels.size, chains: @chains.size } }
+
+spec fn limits_of(design: Design) -> Limits {
+  Limits {
+    lengths: voltage.chain_lengths(design),
+    chains: design.inverter.inputs,
+    panels: design.inverter.max_panel_watts / design.panel.watts,
+  }
+}
+
 pub fn Plan.new(design: Design) -> Plan {
   claim if succeeds { result.design == design }
+
+  // No other choice of chains wires more panels, or as many with more on an earlier face.
+  claim if succeeds {
+    every other: [Share] {
+      if wiring.is_allowed(other, result.faces.map(each => each.capacity()), limits_of(design)) {
+        wiring.is_no_better(other, result.faces.map(each => each.share()))
+      }
+    }
+  }
 
   limits = inverter_limits(design)
   tried = design.faces.map(face => layout.try_layouts(face, design.panel, design.mounting))

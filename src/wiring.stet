@@ -12,6 +12,31 @@ pub spec fn can_split(share: Share, lengths: ChainLengths) -> Bool {
   share.chains * lengths.shortest <= share.panels <= share.chains * lengths.longest
 }
 
+// Whether the shares fit on their faces, and the inverter can take them all.
+pub spec fn is_allowed(shares: [Share], capacities: [Size], limits: Limits) -> Bool {
+  shares.size == capacities.size
+    and every i, share in shares {
+      share.panels <= capacities[i] and can_split(share, limits.lengths)
+    }
+    and shares.sum(share => share.chains) <= limits.chains
+    and shares.sum(share => share.panels) <= limits.panels
+}
+
+// `other` wires no more panels than `chosen`. If it wires as many, it only puts more on a face by
+// taking some from an earlier one.
+pub spec fn is_no_better(other: [Share], chosen: [Share]) -> Bool {
+  extra = other.sum(share => share.panels) - chosen.sum(share => share.panels)
+  other.size == chosen.size
+    and extra <= 0
+    and if extra == 0 {
+      every i in 0..chosen.size {
+        if other[i].panels > chosen[i].panels {
+          any j in 0..i { other[j].panels < chosen[j].panels }
+        }
+      }
+    }
+}
+
 // Returns how many more panels one more chain would bring in, on a face with room for `capacity`.
 fn gain(capacity: Size, chains: Size, lengths: ChainLengths) -> Int {
   if (chains + 1) * lengths.shortest > capacity or lengths.shortest > lengths.longest { return 0 }
@@ -42,13 +67,15 @@ fn chain_counts(capacities: [Size], limits: Limits) -> List<Size> {
 
 // Returns a share for each face, given how many panels fit there, so that the most are wired.
 pub fn share_out(capacities: [Size], limits: Limits) -> List<Share> {
-  claim result.size == capacities.size
-  claim every i, share in result {
-    share.panels <= capacities[i] and can_split(share, limits.lengths)
+  claim is_allowed(result, capacities, limits)
+  claim every other: [Share] {
+    if is_allowed(other, capacities, limits) { is_no_better(other, result) }
   }
 
-  claim result.sum(share => share.chains) <= limits.chains
-  claim result.sum(share => share.panels) <= limits.panels
+  // No face's panels would go in fewer chains.
+  claim every share in result {
+    share.chains == 0 or (share.chains - 1) * limits.lengths.longest < share.panels
+  }
 
   // Every chain starts at its shortest, and grows while the inverter has power to spare.
   counts = chain_counts(capacities, limits)

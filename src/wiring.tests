@@ -33,31 +33,61 @@ test "the power limit shortens chains, but never below the voltage limit" {
   expect wired([13, 13], limits(8, 13, panels: 15)) == [([13], none), ([], :power)]
 }
 
+// More panels in all come first, then more on each face in turn, and then fewer chains.
+fn merit(shares: [Share]) -> (Int, List<Size>, Int) {
+  panels = shares.map(share => share.panels)
+  (panels.sum(), panels, -shares.sum(share => share.chains))
+}
+
 // Tries every way to take one more chain from a face, or to go on to the next face.
-fn most_by_trial(capacities: [Int], lengths: ChainLengths, chains: Int, panels: Int) -> Int {
-  if capacities.is_empty() or chains == 0 { return 0 }
-  var most = most_by_trial(capacities[1..], lengths, chains, panels)
-  for size in lengths.shortest..=min(lengths.longest, min(capacities[0], panels)) {
+fn best_by_trial(capacities: [Size], given: Limits) -> List<Share> {
+  if capacities.is_empty() { return [] }
+  var best: List<Share> = [Share { panels: 0, chains: 0 }]
+  best.append(best_by_trial(capacities[1..], given))
+  if given.chains == 0 { return best }
+
+  for size in given.lengths.shortest..=min(
+    given.lengths.longest,
+    min(capacities[0], given.panels),
+  ) {
     var rest = copy capacities
     rest[0] -= size
-    most = max(most, size + most_by_trial(rest, lengths, chains - 1, panels - size))
+    left = Limits { ..given, chains: given.chains - 1, panels: given.panels - size }
+    var tried = best_by_trial(rest, left)
+    tried[0].panels += size
+    tried[0].chains += 1
+    if merit(tried) > merit(best) { best = tried }
   }
 
-  most
+  best
 }
 
 type Few = Int where 0 <= it <= 5
 type Several = Int where 0 <= it <= 20
+type UpToForty = Int where 0 <= it <= 40
 
-test "no other set of chains has more panels" (
+test "no other set of chains has more panels, or favors an earlier face more" (
   faces: [Several; 3],
   shortest: Few,
   spread: Few,
   chains: Few,
-  fewer: Several,
+  fewer: UpToForty,
 ) {
-  given = limits(shortest + 1, shortest + spread, chains, 40 - 2 * fewer)
-  shares = share_out(faces.map(count => Size(count)), given)
-  expect shares.sum(share => share.panels)
-    == most_by_trial(faces.map(count => Int(count)), given.lengths, chains, given.panels)
+  given = limits(shortest + 1, shortest + spread, chains, 40 - fewer)
+  capacities = faces.map(count => Size(count))
+  expect share_out(capacities, given) == best_by_trial(capacities, given)
+}
+
+test "every small roof gets the best set of chains" {
+  for (shortest, longest) in [(1, 1), (1, 3), (2, 2), (2, 3), (3, 4), (2, 5)] {
+    for roof in 0..8 * 8 * 8 {
+      capacities: [Size; 3] = [roof / 64, roof / 8 % 8, roof % 8]
+      for chains in 1..=4 {
+        for panels in 1..=min(capacities.sum(), chains * longest) {
+          given = limits(shortest, longest, chains, panels)
+          expect share_out(capacities, given) == best_by_trial(capacities, given)
+        }
+      }
+    }
+  }
 }

@@ -1,10 +1,11 @@
 #!/usr/bin/env python3
 """Runs the built program on random designs and on the largest, and audits the files it writes.
 
-The rules are worked out again from SPEC.md, the design and the files alone.
+The rules are worked out again from SPEC.md, NOTES.md, the design and the files alone.
 """
 import collections
 import csv
+import itertools
 import json
 import math
 import os
@@ -81,14 +82,42 @@ def check_support(face, mounting, rects):
         assert all(b - a <= mounting["max_span_mm"] for a, b in zip(xs, xs[1:]))
 
 
-def check_voltage(design, size):
+def is_within_limits(design, size):
     panel, inverter = design["panel"], design["inverter"]
     for celsius in design["temperatures"].values():
         def volts(name):
             percent = Fraction(str(panel[name + "_percent_per_c"]))
             return size * Fraction(str(panel[name])) * (1 + percent / 100 * (celsius - 25))
-        assert volts("voc") <= inverter["max_volts"]
-        assert inverter["tracking_min_volts"] <= volts("vmp") <= inverter["tracking_max_volts"]
+        if not (volts("voc") <= inverter["max_volts"] and
+                inverter["tracking_min_volts"] <= volts("vmp") <= inverter["tracking_max_volts"]):
+            return False
+    return True
+
+
+def best_chains(design, capacities):
+    """Tries every count of panels on every face, and returns the sizes of each face's chains."""
+    sizes = [size for size in range(1, max(capacities) + 1) if is_within_limits(design, size)]
+    inputs = design["inverter"]["inputs"]
+    most = design["inverter"]["max_panel_watts"] // design["panel"]["watts"]
+
+    def ways(capacity):
+        yield []
+        for panels in range(1, min(capacity, most) + 1):
+            count = math.ceil(panels / max(sizes))
+            if count <= inputs and panels // count in sizes:
+                yield [panels // count + (i < panels % count) for i in range(count)]
+
+    allowed = (faces for faces in itertools.product(*map(ways, capacities))
+               if sum(map(len, faces)) <= inputs and sum(map(sum, faces)) <= most)
+    return list(max(allowed, key=lambda faces: (sum(map(sum, faces)), list(map(sum, faces)))))
+
+
+def chain_sizes(texts):
+    """Counts a sheet's panel tags, such as 2.7 for the seventh panel of chain 2."""
+    tags = [text for text in texts if re.fullmatch(r"\d+\.\d+", text)]
+    assert len(tags) == len(set(tags))
+    chains = collections.Counter(int(tag.split(".")[0]) for tag in tags)
+    return [size for _, size in sorted(chains.items())]
 
 
 def audit(design):
@@ -100,9 +129,19 @@ def audit(design):
         return 0
     assert run.returncode == 0, run.stderr
 
+    # How many panels fit on each face is taken from the summary.
+    summary = run.stdout.decode()
+    capacities = [max(map(int, re.findall(r"\d+", line)))
+                  for line in re.findall(r"each row layout: .*", summary)]
+    best = best_chains(design, capacities)
+    assert [list(map(int, re.findall(r"Chain \d+: (\d+)", face)))
+            for face in summary.split("\n\n")[1:-1]] == best, (summary, best)
+
     drawn = collections.Counter()
     for number, face in enumerate(design["faces"], 1):
-        rects, _ = read_sheet(f"roof-{number}.svg")
+        rects, texts = read_sheet(f"roof-{number}.svg")
+        assert len(chain_sizes(texts)) == len(best[number - 1])  # A small panel may have no tag.
+        assert len(rects["panel"]) == sum(best[number - 1])
         check_clear(face, rects["panel"] + rects["rail"])
         check_support(face, design["mounting"], rects)
         for left, bottom, right, top in rects["panel"]:
@@ -111,18 +150,19 @@ def audit(design):
         drawn.update({kind: len(rects[kind]) for kind in ITEMS})
 
     with open("set/parts.csv", encoding="utf-8-sig", newline="") as file:
-        listed = {row["Item"]: int(row["Quantity"]) for row in csv.DictReader(file)}
-    assert all(drawn[kind] == listed[item] for kind, item in ITEMS.items())
+        listed = {row["Item"]: row for row in csv.DictReader(file)}
+    assert all(drawn[kind] == int(listed[item]["Quantity"]) for kind, item in ITEMS.items())
+    by_face = [int(cell) for title, cell in listed["Panels"].items() if title.startswith("Roof ")]
+    assert by_face == list(map(sum, best))
 
     rects, texts = read_sheet("wiring.svg")
-    tags = [text for text in texts if re.fullmatch(r"\d+\.\d+", text)]
-    assert len(rects["panel"]) == len(tags) == len(set(tags)) == drawn["panel"]
-    chains = collections.Counter(tag.split(".")[0] for tag in tags)
+    chains = chain_sizes(texts)
+    assert chains == [size for face in best for size in face]
+    assert len(rects["panel"]) == sum(chains) == drawn["panel"]
     assert len(chains) <= design["inverter"]["inputs"]
-    assert len(tags) * design["panel"]["watts"] <= design["inverter"]["max_panel_watts"]
-    for size in set(chains.values()):
-        check_voltage(design, size)
-    return len(tags)
+    assert sum(chains) * design["panel"]["watts"] <= design["inverter"]["max_panel_watts"]
+    assert all(is_within_limits(design, size) for size in set(chains))
+    return sum(chains)
 
 
 def random_face(between, eave, slope, obstacles):
