@@ -119,7 +119,7 @@ fn plan_face(
   shortfall: Shortfall?,
 ) -> FacePlan {
   proved require wiring.can_split(share, lengths)
-  claim result.face == face
+  claim result.face == face and result.tried == tried
   claim result.panels.size == share.panels and result.chains.size == share.chains
   claim every chain in result.chains { lengths.shortest <= chain.size <= lengths.longest }
 
@@ -193,5 +193,8 @@ pub fn Plan.new(design: Design) -> Plan {
     first_input += share.chains
   }
 
+  prove faces.map(each => each.capacity()) == capacities
+  prove faces.map(each => each.share()) == shares
+  prove limits == limits_of(design)
   Plan { design, faces }
 }

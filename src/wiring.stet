@@ -1,5 +1,7 @@
 // Decides how many of the panels that fit are wired, and divides them into series chains. A chain
 // stays on one face, so that all its panels get the same sun, and has an input to itself.
+part wiring_proofs
+
 import ./voltage { ChainLengths }
 
 // What the inverter can take.
@@ -37,35 +39,87 @@ pub spec fn is_no_better(other: [Share], chosen: [Share]) -> Bool {
     }
 }
 
-// Returns how many more panels one more chain would bring in, on a face with room for `capacity`.
-fn gain(capacity: Size, chains: Size, lengths: ChainLengths) -> Int {
-  if (chains + 1) * lengths.shortest > capacity or lengths.shortest > lengths.longest { return 0 }
-  min(capacity - chains * lengths.longest, lengths.longest)
+// What's left of the inverter once it has taken a share.
+fn Limits.after(self, share: Share) -> Limits {
+  Limits { ..self, chains: @chains - share.chains, panels: @panels - share.panels }
 }
 
-// Gives each input to the face that gains most from it. That finds the best total, because no chain
-// on a face gains more than the one before it.
-fn chain_counts(capacities: [Size], limits: Limits) -> List<Size> {
-  claim result.size == capacities.size
-  claim result.sum() <= limits.chains and result.sum() * limits.lengths.shortest <= limits.panels
-  claim every i, chains in result {
-    chains * limits.lengths.shortest <= min(capacities[i], chains * limits.lengths.longest)
+// A group of faces has a reach: `reach[n]` is the most panels that they can hold in up to n chains,
+// if power is no limit. This gives that number with one more face in the group.
+fn reach_with(capacity: Size, reach: [Int], chains: Size, lengths: ChainLengths) -> Int {
+  proved require lengths.longest > 0 and rises_gently(reach, lengths) and chains < reach.size
+  claim every share: Share {
+    if share.chains <= chains and fits(share, capacity, lengths) {
+      share.panels + reach[chains - share.chains] <= result
+    }
+  } by {
+    full_chains_are_best(capacity, reach, chains, lengths, share)
   }
 
-  faces = List.filled_by(capacities.size, i => i)
-  var counts = List.filled(capacities.size, Size(0)), reached = 0
-  for _ in 0..min(limits.chains, limits.panels / limits.lengths.shortest) {
-    face = faces.min_by(i => -gain(capacities[i], counts[i], limits.lengths)) else break
-    gained = gain(capacities[face], counts[face], limits.lengths)
-    if gained <= 0 or reached >= limits.panels { break }
-    counts[face] += 1
-    reached += gained
+  // No chain beats a full one, so the face gets all of those that it can, and perhaps one more.
+  full = min(chains, capacity / lengths.longest)
+  most = full * lengths.longest + reach[chains - full]
+  if full == chains or (full + 1) * lengths.shortest > capacity { return most }
+  max(most, capacity + reach[chains - full - 1])
+}
+
+// Returns a group's whole reach once a face has joined it.
+fn with_face(capacity: Size, reach: [Int], lengths: ChainLengths) -> List<Int> {
+  proved require lengths.longest > 0 and rises_gently(reach, lengths)
+  claim rises_gently(result, lengths) and covers(result, capacity, reach, lengths)
+
+  List.filled_by(reach.size, chains => reach_with(capacity, reach, chains, lengths))
+}
+
+// Item i is the reach of face i and those after it. The last item is that of no faces at all.
+fn reaches_from(capacities: [Size], limits: Limits) -> List<List<Int>> {
+  proved require limits.lengths.shortest <= limits.lengths.longest
+  claim are_reaches(result, capacities, limits)
+
+  var reaches = List.filled(capacities.size + 1, List.filled(limits.chains + 1, 0))
+  for i in reverse 0..capacities.size {
+    invariant reaches.size == capacities.size + 1
+    invariant every reach in reaches {
+      reach.size == limits.chains + 1 and rises_gently(reach, limits.lengths)
+    }
+
+    invariant every n in 0..=limits.chains { reaches[capacities.size][n] == 0 }
+    invariant every j in i..capacities.size {
+      covers(reaches[j], capacities[j], reaches[j + 1], limits.lengths)
+    }
+
+    reaches[i] = with_face(capacities[i], reaches[i + 1], limits.lengths)
   }
 
-  counts
+  reaches
+}
+
+// The most panels that a group of faces can wire. The power has to cover every chain at its
+// shortest, and from there the chains can grow a panel at a time.
+fn most_wired(reach: [Int], limits: Limits) -> Int {
+  min(limits.panels, reach[min(limits.chains, limits.panels / limits.lengths.shortest)])
+}
+
+// Returns the most that a face can take of `left.panels`, if the later faces have to wire the rest.
+fn largest_share(capacity: Size, later: [Int], left: Limits) -> Share {
+  proved require left.lengths.shortest <= left.lengths.longest and left.chains < later.size
+  claim is_largest(result, capacity, later, left.lengths, left.chains, left.panels)
+
+  for panels in reverse 0..min(capacity, left.panels) + 1 {
+    invariant every more in panels..=min(capacity, left.panels) {
+      not can_take(more, later, left.lengths, left.chains, left.panels)
+    }
+
+    share = Share { panels, chains: panels.ceil_div(left.lengths.longest) }
+    if share.chains > left.chains or share.chains * left.lengths.shortest > panels { continue }
+    if panels + most_wired(later, left.after(share)) == left.panels { return share }
+  }
+
+  panic("the earlier faces left no more than the others can wire")
 }
 
 // Returns a share for each face, given how many panels fit there, so that the most are wired.
+// Of the ways to wire that many, it takes the one with the most on the first face, and so on.
 pub fn share_out(capacities: [Size], limits: Limits) -> List<Share> {
   claim is_allowed(result, capacities, limits)
   claim every other: [Share] {
@@ -77,18 +131,29 @@ pub fn share_out(capacities: [Size], limits: Limits) -> List<Share> {
     share.chains == 0 or (share.chains - 1) * limits.lengths.longest < share.panels
   }
 
-  // Every chain starts at its shortest, and grows while the inverter has power to spare.
-  counts = chain_counts(capacities, limits)
-  var shares = List<Share>(), spare = limits.panels - counts.sum() * limits.lengths.shortest
-  for i, chains in counts {
-    invariant spare >= 0
-    invariant shares.sum(share => share.panels) + spare
-      == limits.panels - (counts.sum() - counts[..i].sum()) * limits.lengths.shortest
+  if limits.lengths.shortest > limits.lengths.longest {
+    return List.filled(capacities.size, Share { panels: 0, chains: 0 })
+  }
 
-    least = chains * limits.lengths.shortest
-    extra = min(min(capacities[i], chains * limits.lengths.longest) - least, spare)
-    shares.push(Share { panels: least + extra, chains })
-    spare -= extra
+  // The total is settled first, and then each face in turn takes all that it can of it.
+  reaches = reaches_from(capacities, limits)
+  goal = Limits { ..limits, panels: most_wired(reaches[0], limits) }
+  var shares = List<Share>(), left = goal
+  for i, capacity in capacities {
+    invariant shares.size == i and are_largest(shares, capacities, reaches, goal)
+    invariant left.lengths == limits.lengths
+    invariant left.chains == goal.chains - chains_in(shares)
+    invariant left.panels == goal.panels - panels_in(shares)
+
+    share = largest_share(capacity, reaches[i + 1], left)
+    shares.push(share)
+    left = left.after(share)
+  }
+
+  prove every other: [Share] {
+    if is_allowed(other, capacities, limits) { is_no_better(other, shares) }
+  } by {
+    none_is_better(other, shares, capacities, limits, reaches, goal)
   }
 
   shares
@@ -130,6 +195,12 @@ pub table Shortfall | reason: Str {
   voltage           | "chains within the voltage limits can't take more"
   inputs            | "the inverter has no free input"
   power             | "the inverter can't take more power"
+}
+
+// Returns how many more panels one more chain would bring in, on a face with room for `capacity`.
+fn gain(capacity: Size, chains: Size, lengths: ChainLengths) -> Int {
+  if (chains + 1) * lengths.shortest > capacity or lengths.shortest > lengths.longest { return 0 }
+  min(capacity - chains * lengths.longest, lengths.longest)
 }
 
 pub fn shortfall(capacity: Size, share: Share, chains_in_all: Int, limits: Limits) -> Shortfall? {
