@@ -30,8 +30,7 @@ spec fn covers(reach: [Int], capacity: Int, later: [Int], lengths: ChainLengths)
   }
 }
 
-// With fewer chains, a face loses a full one that the others can't beat. With more, it's no better
-// off than when it's filled by one more.
+// No share does better than all the full chains that a face can have, or those and one more.
 proof fn full_chains_are_best(
   capacity: Size,
   reach: [Int],
@@ -51,8 +50,10 @@ proof fn full_chains_are_best(
     }
 
   if share.chains <= full {
+    // Each chain that's passed on brings in no more than it would have here.
     rises_between(reach, lengths, chains - full, chains - share.chains)
   } else {
+    // One more chain fills the face, so any after that are only lost to the later faces.
     rises_between(reach, lengths, chains - share.chains, chains - full - 1)
   }
 }
@@ -88,10 +89,7 @@ proof fn within_reach(
 
   if from < other.size {
     prove chains_in(other[from..]) == other[from].chains + chains_in(other[from + 1..])
-    prove panels_in(other[from..]) == other[from].panels + panels_in(other[from + 1..])
     within_reach(other, capacities, limits, reaches, from + 1, chains - other[from].chains)
-    prove covers(reaches[from], capacities[from], reaches[from + 1], limits.lengths)
-    prove fits(other[from], capacities[from], limits.lengths)
   }
 }
 
@@ -168,11 +166,8 @@ proof fn stays_level(
   lengths = goal.lengths
   if face > 0 {
     stays_level(other, chosen, capacities, reaches, goal, face - 1)
-    prove other[face - 1].chains >= chosen[face - 1].chains
   }
 
-  prove panels_in(other[..face]) == panels_in(chosen[..face])
-  prove chains_in(other[..face]) >= chains_in(chosen[..face])
   chains = goal.chains - chains_in(chosen[..face])
   panels = goal.panels - panels_in(chosen[..face])
   share = other[face]
@@ -190,6 +185,8 @@ proof fn stays_level(
     face + 1,
     min(chains - used, (panels - share.panels) / lengths.shortest),
   )
+
+  // So largest_share could have taken this many.
   prove can_take(share.panels, reaches[face + 1], lengths, chains, panels)
 }
 
