@@ -120,8 +120,11 @@ def chain_sizes(texts):
     return [size for _, size in sorted(chains.items())]
 
 
-def audit(design):
-    """Returns the number of panels, which is 0 if the program finds no system."""
+def audit(design, best=None):
+    """Returns the number of panels, which is 0 if the program finds no system.
+
+    `best` gives the sizes of each face's chains, where there are too many choices to try.
+    """
     with open("design.json", "w") as file:
         json.dump(design, file)
     run = subprocess.run([os.environ["PROGRAM"], "design.json", "set"], capture_output=True)
@@ -133,7 +136,7 @@ def audit(design):
     summary = run.stdout.decode()
     capacities = [max(map(int, re.findall(r"\d+", line)))
                   for line in re.findall(r"each row layout: .*", summary)]
-    best = best_chains(design, capacities)
+    best = best or best_chains(design, capacities)
     assert [list(map(int, re.findall(r"Chain \d+: (\d+)", face)))
             for face in summary.split("\n\n")[1:-1]] == best, (summary, best)
 
@@ -200,7 +203,21 @@ def largest_design(between):
     return design
 
 
+def many_faces_design():
+    """600 faces with room for 10 panels, then 600 for 21, with the most inputs and 9,000 panels."""
+    def face(eave, slope):
+        return {"name": "Face", "eave_mm": eave, "slope_mm": slope, "ridge_mm": eave,
+                "ridge_start_mm": 0, "rafters": {"first_mm": 300, "spacing_mm": 600},
+                "clear_edges_mm": {"eave": 300, "ridge": 460, "left": 460, "right": 460},
+                "obstacles": [], "paths": []}
+    design = house()
+    design["inverter"].update(inputs=1000, max_panel_watts=9000 * design["panel"]["watts"])
+    design["faces"] = [face(7000, 4300)] * 600 + [face(11400, 5600)] * 600
+    return design
+
+
 between = random.Random(2).randint
 counts = [audit(random_design(between)) for _ in range(150)]
 assert sum(count > 0 for count in counts) > 100, "too few designs were planned to show much"
 assert audit(largest_design(between)) > 3000
+assert audit(many_faces_design(), [[10]] * 600 + [[11, 10]] * 142 + [[9, 9]] + [[]] * 457) == 9000
