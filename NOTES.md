@@ -1,15 +1,7 @@
 # Notes
 
 ## Open questions
-SPEC.md is a short brief. These are the choices that its owner is likeliest to want changed.
-
-- **What if more panels fit than can be wired?** The set has one inverter, with one chain on each
-  input. Panels that it can't take are left off, and the output says how many and why.
-- **Which faces come first?** The brief gives no figures for sun or shade, so the program aims for
-  the most panels, and a tie goes to the face that's listed first. A shaded face has to be left out
-  of the input.
-- **Which voltage limits apply?** Open-circuit voltage is held to the inverter's maximum, and
-  working voltage to its tracking range. Both are checked at both temperature extremes.
+None.
 
 ## Rules that must always hold
 1. No panel or rail covers an obstacle or a clear path, or hangs over the edge of my roof.
@@ -19,13 +11,18 @@ SPEC.md is a short brief. These are the choices that its owner is likeliest to w
 5. The drawings and the parts list show the same numbers of panels, rails and clamps.
 6. Every rail stands on rafters, within the span and overhang that its maker allows.
 7. Everything that I take to an installer is marked for their review.
+8. No other choice of chains wires more panels.
+9. No choice that wires as many puts more on a face without taking some from a face that I listed
+   before it.
 
 ## Other rules that a user would notice
+- The set has one inverter, with one chain on each input. Panels that it can't take are left off,
+  and the output says how many and why.
 - A row keeps one height and one orientation across its whole face, though obstacles may split it.
 - A face uses portrait rows if they hold all the panels that get wired there, or else landscape
   rows, and mixed rows only if neither does.
-- A chain stays on one face, and snakes along the rows from the lower left. A face's chains differ
-  in length by one panel at most.
+- A chain stays on one face, and snakes along the rows from the lower left. A face has the fewest
+  chains that can hold its panels, and they differ in length by one panel at most.
 - Panels that can't be wired come off the shortest runs first, and the highest of those.
 - A face with no panels still gets a drawing.
 - Each run of panels has two level rails, a quarter of the way in from its top and bottom. A rail is

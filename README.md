@@ -25,6 +25,12 @@ Copy [examples/house.json](examples/house.json), and put in your own figures. Di
 millimeters (an inch is 25.4), measured along the roof's surface. As you face a roof from the
 ground, x goes right from the left end of its eave, and y goes up the slope.
 
+**List your best face first,** then your next best, and so on. The program knows nothing of sun or
+shade, and always wires the most panels that it can. Among the ways to wire that many, your first
+face gets as many as it can, then your second, even if that takes more chains. So a later face only
+takes panels from an earlier one when that wires more in all. If you want none on a face, leave it
+out.
+
 | Field | Meaning |
 |-|-|
 | **temperatures** | |
@@ -45,7 +51,7 @@ ground, x goes right from the left end of its eave, and y goes up the slope.
 | `rail_end_mm` | how far a rail has to reach past its last panel and its last foot |
 | `max_span_mm`, `max_overhang_mm` | the most rail between two feet, and beyond the last one |
 | `panel_gap_mm`, `row_gap_mm` | the gaps between panels in a row, and between rows |
-| **faces** | Leave out any that's shaded, since sun isn't taken into account. |
+| **faces** | Best first. Leave out any that's shaded, since sun isn't taken into account. |
 | `name`, `eave_mm`, `slope_mm` | the length of the eave, and the distance straight up the roof to the ridge |
 | `ridge_mm`, `ridge_start_mm` | optional, for a hip or a valley: the ridge's length (0 for a triangle), and the x of its left end if it isn't centered |
 | `rafters` | `first_mm`, the x of the leftmost rafter's center, and `spacing_mm` |
@@ -59,6 +65,10 @@ ground, x goes right from the left end of its eave, and y goes up the slope.
   change in a straight line with temperature, as data sheets do.
 - Every panel belongs to exactly one chain.
 - There are no more chains than inputs, and no more power or current than the inverter takes.
+- Given how many panels fit on each face, no other choice of chains wires more panels. No choice
+  that wires as many puts more on a face without taking some from a face listed before it. Each
+  face's panels are in the fewest chains that can hold them. That the search always arrives at a
+  choice, and that a face's chains are even, is only tested.
 - Each line of rails has at least two feet, all on rafters, within the span and overhang limits.
   Cutting a line into rails, and putting them and the feet on the roof, is only tested.
 
@@ -72,6 +82,5 @@ it's proved that these hold if the check passes.
   each part that the list counts, but writing them to the files is tested, by reading those back.
 - Each panel is given the data sheet's size, and a ridge's ends are worked out correctly.
 - The drawings show the plan correctly, and every file has the review mark.
-- The layout has the most panels that rows across the whole face can hold, and no other choice of
-  chains wires more.
+- The layout has the most panels that rows across the whole face can hold.
 - Reading the input, and replacing the folder whole or not at all, even in a power cut.
