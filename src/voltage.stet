@@ -101,7 +101,38 @@ proof fn falls_with_heat(rated: Volts, percent: Coefficient, cold: Celsius, hot:
 // A chain's extremes, for people to read. Each is rounded toward the limit that it has to meet.
 pub data ChainVolts { cold_open: Hundredths, cold_working: Hundredths, hot_working: Hundredths }
 
+// Whether `shown` is `exact` rounded up, or down, to a hundredth of a volt.
+spec fn is_rounded_up(shown: Hundredths, exact: Int) -> Bool {
+  0 <= shown.units * 1_000_000 - exact < 1_000_000
+}
+
+spec fn is_rounded_down(shown: Hundredths, exact: Int) -> Bool {
+  0 <= exact - shown.units * 1_000_000 < 1_000_000
+}
+
 pub fn chain_volts(design: Design, count: Size) -> ChainVolts {
+  spec panel = design.panel
+  spec cold = design.temperatures.coldest_c
+  spec hot = design.temperatures.hottest_panel_c
+  claim is_rounded_up(result.cold_open, count * volts_at(panel.voc, panel.voc_percent_per_c, cold))
+  claim is_rounded_up(
+    result.cold_working,
+    count * volts_at(panel.vmp, panel.vmp_percent_per_c, cold),
+  )
+  claim is_rounded_down(
+    result.hot_working,
+    count * volts_at(panel.vmp, panel.vmp_percent_per_c, hot),
+  )
+
+  // An installer who holds these against the data sheet never passes a bad chain or fails a good
+  // one.
+  claim is_within_limits(design, count)
+    == (result.cold_open <= design.inverter.max_volts
+      and result.cold_working <= design.inverter.tracking_max_volts
+      and result.hot_working >= design.inverter.tracking_min_volts)
+
+  proof falls_with_heat(panel.voc, panel.voc_percent_per_c, cold, hot)
+  proof falls_with_heat(panel.vmp, panel.vmp_percent_per_c, cold, hot)
   cold_working = working(design, design.temperatures.coldest_c)
   hot_working = working(design, design.temperatures.hottest_panel_c)
   ChainVolts {

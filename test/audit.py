@@ -82,16 +82,34 @@ def check_support(face, mounting, rects):
         assert all(b - a <= mounting["max_span_mm"] for a, b in zip(xs, xs[1:]))
 
 
+def volts(design, size, name, celsius):
+    percent = Fraction(str(design["panel"][name + "_percent_per_c"]))
+    return size * Fraction(str(design["panel"][name])) * (1 + percent / 100 * (celsius - 25))
+
+
 def is_within_limits(design, size):
-    panel, inverter = design["panel"], design["inverter"]
-    for celsius in design["temperatures"].values():
-        def volts(name):
-            percent = Fraction(str(panel[name + "_percent_per_c"]))
-            return size * Fraction(str(panel[name])) * (1 + percent / 100 * (celsius - 25))
-        if not (volts("voc") <= inverter["max_volts"] and
-                inverter["tracking_min_volts"] <= volts("vmp") <= inverter["tracking_max_volts"]):
-            return False
-    return True
+    inverter = design["inverter"]
+    low, high = inverter["tracking_min_volts"], inverter["tracking_max_volts"]
+    return all(volts(design, size, "voc", celsius) <= inverter["max_volts"]
+               and low <= volts(design, size, "vmp", celsius) <= high
+               for celsius in design["temperatures"].values())
+
+
+def check_shown_volts(design, sizes, summary, wiring_texts):
+    """Checks each chain's voltages in the summary and on the wiring diagram."""
+    cold, hot = design["temperatures"]["coldest_c"], design["temperatures"]["hottest_panel_c"]
+
+    def shown(size, name, celsius, to_whole):
+        return "%d.%02d V" % divmod(to_whole(100 * volts(design, size, name, celsius)), 100)
+
+    figures = [(shown(size, "voc", cold, math.ceil), shown(size, "vmp", cold, math.ceil),
+                shown(size, "vmp", hot, math.floor)) for size in sizes]
+    assert re.findall(r"from (.*) hot to (.*) cold", summary) == [
+        (hot_working, cold_open) for cold_open, _, hot_working in figures]
+    assert [text for text in wiring_texts if text.startswith("Open circuit")] == [
+        f"Open circuit: {cold_open} at {cold} °C. "
+        f"Working: {cold_working} at {cold} °C, and {hot_working} at {hot} °C."
+        for cold_open, cold_working, hot_working in figures]
 
 
 def best_chains(design, capacities):
@@ -165,6 +183,7 @@ def audit(design, best=None):
     assert len(chains) <= design["inverter"]["inputs"]
     assert sum(chains) * design["panel"]["watts"] <= design["inverter"]["max_panel_watts"]
     assert all(is_within_limits(design, size) for size in set(chains))
+    check_shown_volts(design, chains, summary, texts)
     return sum(chains)
 
 
