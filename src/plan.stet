@@ -17,7 +17,7 @@ pub type FacePlan {
   pub readonly runs: List<Run>,
   pub readonly panels: List<Rect>,  // in wiring order
   pub readonly chains: List<Chain>,
-  pub readonly first_input: Int,  // The chains go to this input and those after it.
+  first_input: Int,  // The chains go to this input and those after it.
   pub readonly hardware: Hardware,
   pub readonly shortfall: Shortfall?,
 }
@@ -27,6 +27,9 @@ pub type FacePlan {
     every j in 0..i { not @panels[i].overlaps(@panels[j]) }
   }
   claim wiring.has_each_panel_once(@chains, @panels.size)
+
+// The inverter's input for one of the chains, which is also that chain's number on every sheet.
+pub fn FacePlan.input(self, chain: Size) -> Int { @first_input + chain }
 
 // How many panels would fit, if they didn't have to be wired.
 pub fn FacePlan.capacity(self) -> Size { best_capacity(@tried) }
@@ -41,6 +44,27 @@ pub type Plan { pub readonly design: Design, pub readonly faces: List<FacePlan> 
   claim @faces.sum(each => each.panels.size) * @design.panel.watts
     <= @design.inverter.max_panel_watts
   claim @design.panel.isc <= @design.inverter.max_isc
+  claim inputs_count_on(@faces)
+
+spec fn inputs_count_on(faces: [FacePlan]) -> Bool {
+  every i, each in faces {
+    each.first_input == 1 + faces[..i].sum(earlier => earlier.chains.size)
+  }
+}
+
+// Every chain goes to an input that the inverter has, and no other chain goes there.
+pub proof fn has_own_input(planned: Plan, face: Size, chain: Size) {
+  spec faces = planned.faces
+
+  require face < faces.size and chain < faces[face].chains.size
+
+  claim 1 <= faces[face].input(chain) <= planned.design.inverter.inputs
+  claim every i, each in faces {
+    every j in 0..each.chains.size {
+      if each.input(j) == faces[face].input(chain) { i == face and j == chain }
+    }
+  }
+}
 
 pub type NoPlan =
   | too_much_current(isc: Amps, limit: Amps)
@@ -119,7 +143,7 @@ fn plan_face(
   shortfall: Shortfall?,
 ) -> FacePlan {
   proved require wiring.can_split(share, lengths)
-  claim result.face == face and result.tried == tried
+  claim result.face == face and result.tried == tried and result.first_input == first_input
   claim result.panels.size == share.panels and result.chains.size == share.chains
   claim every chain in result.chains { lengths.shortest <= chain.size <= lengths.longest }
 
@@ -186,6 +210,8 @@ pub fn Plan.new(design: Design) -> Plan {
 
   var faces = List<FacePlan>(), first_input = 1
   for i, share in shares {
+    invariant inputs_count_on(faces) and first_input == 1 + faces.sum(each => each.chains.size)
+
     shortfall = wiring.shortfall(capacities[i], share, chains_in_all, limits)
     faces.push(
       plan_face(design, design.faces[i], tried[i], share, limits.lengths, first_input, shortfall)

@@ -60,7 +60,7 @@ const drawing_order: [Part; 6] = [:panel, :rail, :splice, :foot, :mid_clamp, :en
 fn add_chains(edit page: Sheet, view: View, each: FacePlan) {
   var tags = List<Html>()
   for index, chain in each.chains {
-    input = each.first_input + index
+    input = each.input(index)
     color = sheet.chain_color(input)
     panels = each.panels[chain.first..chain.first + chain.size]
     for position, panel in panels {

@@ -30,7 +30,7 @@ pub fn lines(planned: Plan) -> List<Text> {
     for index, chain in each.chains {
       volts = voltage.chain_volts(planned.design, chain.size)
       all.push(
-        "  Chain {each.first_input + index}: {panel_count(chain.size)}, from {volts.hot_working} V hot to {volts.cold_open} V cold."
+        "  Chain {each.input(index)}: {panel_count(chain.size)}, from {volts.hot_working} V hot to {volts.cold_open} V cold."
       )
     }
   }

@@ -118,7 +118,7 @@ pub fn draw(planned: Plan) -> Sheet {
   page.advance(12)
   for roof, each in planned.faces {
     for index, chain in each.chains {
-      input = each.first_input + index
+      input = each.input(index)
       page.paragraph(
         "Chain {input}: {panel_count(chain.size)} in series, on roof {roof + 1}",
         Font { is_bold: true, color: sheet.chain_color(input) },

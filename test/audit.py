@@ -130,12 +130,47 @@ def best_chains(design, capacities):
     return list(max(allowed, key=lambda faces: (sum(map(sum, faces)), list(map(sum, faces)))))
 
 
-def chain_sizes(texts):
-    """Counts a sheet's panel tags, such as 2.7 for the seventh panel of chain 2."""
-    tags = [text for text in texts if re.fullmatch(r"\d+\.\d+", text)]
-    assert len(tags) == len(set(tags))
-    chains = collections.Counter(int(tag.split(".")[0]) for tag in tags)
-    return [size for _, size in sorted(chains.items())]
+def tags(texts):
+    """Returns a sheet's panel tags, such as 2.7 for the seventh panel of chain 2."""
+    return [text for text in texts if re.fullmatch(r"\d+\.\d+", text)]
+
+
+def traced_chains(name, panels):
+    """Follows each wire on a roof sheet from its first tag, and returns the sizes by number.
+
+    Every panel has to be reached just once, and every tag has to be on the panel that it names.
+    """
+    root = xml.parse("set/" + name).getroot()
+    view = root.find("{*}g").get("transform")
+    left, bottom, scale, _ = map(float, re.findall(r"-?[\d.]+", view))
+    panel_at = {}  # Tags and wires are placed in pixels, and so are rounded.
+    for panel in panels:
+        x = round(left + scale * (panel[0] + panel[2]) / 2)
+        y = round(bottom - scale * (panel[1] + panel[3]) / 2)
+        panel_at.update({(x + dx, y + dy): panel for dx in (-1, 0, 1) for dy in (-1, 0, 1)})
+
+    def at(node, x, y, baseline=0):
+        return panel_at[int(node.get(x)), int(node.get(y)) - baseline]
+
+    tagged = [(node.text, at(node, "x", "y", 4)) for node in root.findall("{*}text")
+              if tags([node.text])]
+    wires = [(at(node, "x1", "y1"), at(node, "x2", "y2")) for node in root.findall("{*}line")
+             if node.get("stroke-width") == "2"]
+    following, sizes, reached = dict(wires), {}, {}
+    for tag, panel in tagged:
+        number, position = map(int, tag.split("."))
+        if position > 1:
+            continue
+        assert number not in sizes
+        sizes[number] = 0
+        while panel:
+            assert panel not in reached
+            sizes[number] += 1
+            reached[panel] = f"{number}.{sizes[number]}"
+            panel = following.get(panel)
+    assert len(reached) == len(panels) == len(wires) + len(sizes)
+    assert all(reached[panel] == tag for tag, panel in tagged)
+    return sizes
 
 
 def audit(design, best=None):
@@ -155,13 +190,15 @@ def audit(design, best=None):
     capacities = [max(map(int, re.findall(r"\d+", line)))
                   for line in re.findall(r"each row layout: .*", summary)]
     best = best or best_chains(design, capacities)
-    assert [list(map(int, re.findall(r"Chain \d+: (\d+)", face)))
-            for face in summary.split("\n\n")[1:-1]] == best, (summary, best)
+    inputs = itertools.count(1)
+    numbered = [{next(inputs): size for size in face} for face in best]
+    assert [[(int(number), int(size)) for number, size in re.findall(r"Chain (\d+): (\d+)", face)]
+            for face in summary.split("\n\n")[1:-1]] == [list(face.items()) for face in numbered]
 
     drawn = collections.Counter()
     for number, face in enumerate(design["faces"], 1):
         rects, texts = read_sheet(f"roof-{number}.svg")
-        assert len(chain_sizes(texts)) == len(best[number - 1])  # A small panel may have no tag.
+        assert traced_chains(f"roof-{number}.svg", rects["panel"]) == numbered[number - 1]
         assert len(rects["panel"]) == sum(best[number - 1])
         check_clear(face, rects["panel"] + rects["rail"])
         check_support(face, design["mounting"], rects)
@@ -177,8 +214,15 @@ def audit(design, best=None):
     assert by_face == list(map(sum, best))
 
     rects, texts = read_sheet("wiring.svg")
-    chains = chain_sizes(texts)
-    assert chains == [size for face in best for size in face]
+    wired = [(number, size, roof) for roof, face in enumerate(numbered, 1)
+             for number, size in face.items()]
+    assert [text for text in texts if text.startswith("Chain ")] == [
+        f"Chain {number}: {size} panel{'s' * (size > 1)} in series, on roof {roof}"
+        for number, size, roof in wired]
+    assert tags(texts) == [f"{number}.{i + 1}" for number, size, _ in wired for i in range(size)]
+    assert [text for text in texts if " Input " in text] == [
+        f"{pole} Input {number}" for number, _, _ in wired for pole in "−+"]
+    chains = [size for _, size, _ in wired]
     assert len(rects["panel"]) == sum(chains) == drawn["panel"]
     assert len(chains) <= design["inverter"]["inputs"]
     assert sum(chains) * design["panel"]["watts"] <= design["inverter"]["max_panel_watts"]
