@@ -1,4 +1,5 @@
 // Figures from the data sheets of the panel, the inverter and the mounting system.
+import ./geometry { Rect }
 import ./units { Amps, Length, Margin, Name, Volts, Watts }
 
 // The lower bound catches a size in inches.
@@ -23,6 +24,16 @@ pub data Panel {
 }
   where width_mm <= length_mm, "width_mm can't be more than length_mm",
     vmp < voc, "vmp must be less than voc"
+
+// Whether this panel can lie on a roof at that size, either upright or, if it's allowed, sideways.
+pub spec fn Panel.lies_as(self, width: Int, height: Int) -> Bool {
+  (width == @width_mm and height == @length_mm)
+    or (@allows_landscape and width == @length_mm and height == @width_mm)
+}
+
+pub spec fn Panel.fills(self, area: Rect) -> Bool {
+  @lies_as(area.right - area.left, area.top - area.bottom)
+}
 
 pub type InputCount = Int where 1 <= it <= 1_000
 

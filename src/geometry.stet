@@ -11,6 +11,12 @@ pub fn Rect.height(self) -> Int { @top - @bottom }
 
 // Rectangles that only touch don't overlap.
 pub fn Rect.overlaps(self, other: Rect) -> Bool {
+  claim if not result {
+    every x: Int {
+      every y: Int { not (@covers(x, y) and other.covers(x, y)) }
+    }
+  }
+
   @left < other.right and other.left < @right and @bottom < other.top and other.bottom < @top
 }
 

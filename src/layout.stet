@@ -25,6 +25,8 @@ fn shapes(style: Style, panel: Panel) -> List<Shape> {
 data Slot { shape: Shape, bottom: Int, room: Span, count: Int }
 
 fn slots_in_row(roof: FreeRoof, shape: Shape, bottom: Int, mounting: Mounting) -> List<Slot> {
+  claim every slot in result { slot.shape == shape }
+
   roof.spans(bottom, bottom + shape.height).filter_map(clear => {
     room = try racking.room_for_rails(clear, roof.face.rafters, mounting)
     gap = mounting.panel_gap_mm
@@ -42,9 +44,15 @@ fn Choice.score(self) -> (Int, Int) { (@panels, -@runs) }
 // Tries a row at every millimeter of the slope, working down from the ridge. A tie goes to the
 // lower row, which keeps the rows together.
 fn best_rows(roof: FreeRoof, shapes: [Shape], mounting: Mounting) -> List<Slot> {
+  claim every slot in result { shapes.has(slot.shape) }
+
   slope = roof.face.slope_mm
   var best = List.filled(slope + 1, Choice {})
   for bottom in reverse 0..slope {
+    invariant every choice in best {
+      if choice.row is some(shape) { shapes.has(shape) }
+    }
+
     best[bottom] = Choice { ..best[bottom + 1], row: none }
     for shape in reverse shapes {
       slots = slots_in_row(roof, shape, bottom, mounting)
@@ -78,8 +86,14 @@ pub type Layout { pub readonly style: Style, slots: List<Slot> }
 
 pub fn Layout.capacity(self) -> Size { @slots.sum(slot => slot.count) }
 
+pub spec fn Layout.is_for(self, panel: Panel) -> Bool {
+  every slot in @slots { panel.lies_as(slot.shape.width, slot.shape.height) }
+}
+
 // Returns the best layout in each style that the panel allows.
 pub fn try_layouts(face: Face, panel: Panel, mounting: Mounting) -> List<Layout> {
+  claim every layout in result { layout.is_for(panel) }
+
   roof = FreeRoof(face)
   Style.all
     .filter(style => style == :portrait or panel.allows_landscape)
@@ -88,6 +102,10 @@ pub fn try_layouts(face: Face, panel: Panel, mounting: Mounting) -> List<Layout>
 
 // Takes panels from the shortest runs, which need the most hardware for each, and highest first.
 fn without_panels(take slots: List<Slot>, excess: Int) -> List<Slot> {
+  claim every slot in result {
+    any given in old slots { given.shape == slot.shape }
+  }
+
   var left_to_drop = excess
   for index in List.filled_by(slots.size, i => i).sorted_by(i => (slots[i].count, -i)) {
     dropped = min(left_to_drop, slots[index].count)
@@ -111,6 +129,10 @@ fn Slot.leeway(self, mounting: Mounting) -> Span {
 
 // Lines the panels up in columns with one that starts at `column`, or else centers them.
 fn Slot.run(self, column: Int, mounting: Mounting) -> Run {
+  claim every area in result.panels {
+    area.right - area.left == @shape.width and area.top - area.bottom == @shape.height
+  }
+
   leeway = @leeway(mounting)
   pitch = @pitch(mounting)
   aligned = column + (leeway.middle() - column + pitch / 2).floor_div(pitch) * pitch
@@ -126,6 +148,13 @@ fn Slot.run(self, column: Int, mounting: Mounting) -> Run {
 // Sets out `count` panels, in runs that go from the eave up and from left to right.
 pub fn Layout.place(self, count: Size, mounting: Mounting) -> List<Run> {
   require count <= @capacity()
+  claim every panel: Panel {
+    if @is_for(panel) {
+      every run in result {
+        every area in run.panels { panel.fills(area) }
+      }
+    }
+  }
 
   slots = without_panels(@slots, @capacity() - count)
 

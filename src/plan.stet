@@ -38,6 +38,9 @@ pub type Plan { pub readonly design: Design, pub readonly faces: List<FacePlan> 
   claim @faces.size == @design.faces.size
     and every i, each in @faces { each.face == @design.faces[i] }
   claim every each in @faces {
+    every area in each.panels { @design.panel.fills(area) }
+  }
+  claim every each in @faces {
     every chain in each.chains { voltage.is_within_limits(@design, chain.size) }
   }
   claim @faces.sum(each => each.chains.size) <= @design.inverter.inputs
@@ -101,8 +104,13 @@ fn inverter_limits(design: Design) -> Limits {
 
 // The wire snakes up the face, so that it turns at the end of a row and doesn't cross back.
 fn in_wiring_order(runs: [Run]) -> List<Rect> {
+  claim is_permutation(result, runs.flat_map(run => run.panels))
+
   var ordered = List<Rect>(), is_leftward = false
-  for row in runs.chunks_by(run => run.panels[0].bottom) {
+  rows = runs.chunks_by(run => run.panels[0].bottom)
+  for at, row in rows {
+    invariant is_permutation(ordered, rows[..at].flat_map(done => done).flat_map(run => run.panels))
+
     across = row.flat_map(run => run.panels)
     ordered.append(if is_leftward { across.reversed() } else { across })
     is_leftward = not is_leftward
@@ -143,6 +151,8 @@ fn plan_face(
   shortfall: Shortfall?,
 ) -> FacePlan {
   proved require wiring.can_split(share, lengths)
+  proved require every each in tried { each.is_for(design.panel) }
+  claim every area in result.panels { design.panel.fills(area) }
   claim result.face == face and result.tried == tried and result.first_input == first_input
   claim result.panels.size == share.panels and result.chains.size == share.chains
   claim every chain in result.chains { lengths.shortest <= chain.size <= lengths.longest }

@@ -56,8 +56,21 @@ pub data Face {
 } where eave_mm > 0 or (ridge_mm else 0) > 0, "needs an eave or a ridge that's longer than 0"
 
 fn Face.ridge_length(self) -> Margin { @ridge_mm else @eave_mm }
-pub fn Face.ridge_left(self) -> Int { @ridge_start_mm else ((@eave_mm - @ridge_length()) / 2) }
-pub fn Face.ridge_right(self) -> Int { @ridge_left() + @ridge_length() }
+
+// The rule for clear paths is stated in terms of the ridge's ends, so they have claims of their
+// own.
+pub fn Face.ridge_left(self) -> Int {
+  claim if @ridge_start_mm is some(start) { result == start }
+
+  @ridge_start_mm else ((@eave_mm - @ridge_length()) / 2)
+}
+
+pub fn Face.ridge_right(self) -> Int {
+  claim result - @ridge_left() == (@ridge_mm else @eave_mm)
+  claim if @ridge_start_mm is none { -1 <= @ridge_left() - (@eave_mm - result) <= 1 }
+
+  @ridge_left() + @ridge_length()
+}
 
 pub fn Face.bounds(self) -> Rect {
   Rect {
