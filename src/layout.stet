@@ -133,6 +133,8 @@ fn Slot.run(self, column: Int, mounting: Mounting) -> Run {
     area.right - area.left == @shape.width and area.top - area.bottom == @shape.height
   }
 
+  claim if @shape.width >= 0 and @shape.height >= 100 { result.is_row() }
+
   leeway = @leeway(mounting)
   pitch = @pitch(mounting)
   aligned = column + (leeway.middle() - column + pitch / 2).floor_div(pitch) * pitch
@@ -148,6 +150,12 @@ fn Slot.run(self, column: Int, mounting: Mounting) -> Run {
 // Sets out `count` panels, in runs that go from the eave up and from left to right.
 pub fn Layout.place(self, count: Size, mounting: Mounting) -> List<Run> {
   require count <= @capacity()
+  claim every panel: Panel {
+    if @is_for(panel) {
+      every run in result { run.is_row() }
+    }
+  }
+
   claim every panel: Panel {
     if @is_for(panel) {
       every run in result {

@@ -2,6 +2,7 @@
 // whatever is drawn or listed meets the claims below.
 import ./clearance { covers_only_free_roof, is_clear }
 import ./design { Design }
+import ./equipment { Mounting }
 import ./geometry { Rect }
 import ./layout { Layout, Style }
 import ./racking { Hardware, Run }
@@ -28,6 +29,12 @@ pub type FacePlan {
   }
   claim wiring.has_each_panel_once(@chains, @panels.size)
 
+spec fn FacePlan.is_mounted(self, mounting: Mounting) -> Bool {
+  @hardware.stands_on(@face.rafters, mounting)
+    and every panel in @panels { @hardware.carries(panel) }
+    and @hardware.has_clamps_for(@panels.size)
+}
+
 // The inverter's input for one of the chains, which is also that chain's number on every sheet.
 pub fn FacePlan.input(self, chain: Size) -> Int { @first_input + chain }
 
@@ -40,6 +47,7 @@ pub type Plan { pub readonly design: Design, pub readonly faces: List<FacePlan> 
   claim every each in @faces {
     every area in each.panels { @design.panel.fills(area) }
   }
+  claim every each in @faces { each.is_mounted(@design.mounting) }
   claim every each in @faces {
     every chain in each.chains { voltage.is_within_limits(@design, chain.size) }
   }
@@ -153,6 +161,7 @@ fn plan_face(
   proved require wiring.can_split(share, lengths)
   proved require every each in tried { each.is_for(design.panel) }
   claim every area in result.panels { design.panel.fills(area) }
+  claim result.is_mounted(design.mounting)
   claim result.face == face and result.tried == tried and result.first_input == first_input
   claim result.panels.size == share.panels and result.chains.size == share.chains
   claim every chain in result.chains { lengths.shortest <= chain.size <= lengths.longest }
@@ -161,8 +170,7 @@ fn plan_face(
     else panic("a share is no more than the best layout holds")
   runs = chosen.place(share.panels, design.mounting)
   placed = in_wiring_order(runs)
-  var hardware = Hardware {}
-  for run in runs { hardware.mount(run, face.rafters, design.mounting) }
+  hardware = racking.mount_all(runs, face.rafters, design.mounting)
 
   // The search isn't proved, so what it proposes is checked.
   is_sound = placed.size == share.panels

@@ -9,6 +9,18 @@ const rail_width = 40
 // Panels side by side. `room` is the stretch that their rails may take up, from `room_for_rails`.
 pub data Run { panels: List<Rect>, room: Span } where panels.size > 0
 
+// Its panels are level, and the first and the last are at its ends.
+pub spec fn Run.is_row(self) -> Bool {
+  (first, last) = (@panels[0], @panels[@panels.size - 1])
+  every panel in @panels {
+    panel.bottom == first.bottom
+      and panel.top == first.top
+      and panel.top - panel.bottom >= 100
+      and first.left <= panel.left
+      and panel.right <= last.right
+  }
+}
+
 // Returns the numbers of the outermost rafters that can take a foot of a rail in this stretch.
 fn outer_rafters(span: Span, rafters: Rafters, mounting: Mounting) -> (Int, Int) {
   (
@@ -34,7 +46,7 @@ data RailLine { span: Span, feet: List<Int> }
 spec fn is_supported(line: RailLine, rafters: Rafters, mounting: Mounting) -> Bool {
   feet = line.feet
   feet.size >= 2
-    and feet[0] >= 0
+    and every foot in feet { foot >= 0 }
     and 0
       < rafters.first_mm + feet[0] * rafters.spacing_mm - line.span.left
       <= mounting.max_overhang_mm
@@ -76,6 +88,7 @@ fn stepped(first: Int, last: Int, step: Int) -> List<Int> {
   require first < last, step > 0
   claim result.size >= 2 and result[0] == first and result[result.size - 1] == last
   claim every i in 1..result.size { 0 < result[i] - result[i - 1] <= step }
+  claim every number in result { number >= first }
 
   var numbers: List<Int> = [first], at = first
   while at < last {
@@ -89,12 +102,55 @@ fn stepped(first: Int, last: Int, step: Int) -> List<Int> {
 // Divides a line among as few rails as possible. They're of about the same length, so that a line
 // doesn't end in a stub.
 fn cut_rails(line: Span, mounting: Mounting) -> List<Span> {
+  proved require line.left < line.right
+  claim result.size > 0
+    and result[0].left == line.left
+    and result[result.size - 1].right == line.right
+  claim every i in 1..result.size { result[i].left == result[i - 1].right }
+  claim every rail in result { 0 < rail.right - rail.left <= mounting.rail_length_mm }
+
   count = line.width().ceil_div(mounting.rail_length_mm)
   length = min(line.width().ceil_div(count).round_up(100), mounting.rail_length_mm)
   List.filled_by(count, i => Span {
     left: line.left + i * length,
     right: min(line.left + (i + 1) * length, line.right),
   })
+}
+
+// The rails and the feet of one line, as they are on the roof. Its center is at `y`.
+pub spec data LaidLine { y: Int, rails: List<Rect>, feet: List<Point> }
+
+// Its rails go end to end, and none is longer than those that are sold.
+spec fn LaidLine.is_unbroken(self, mounting: Mounting) -> Bool {
+  @rails.size > 0
+    and every rail in @rails {
+      0 < rail.right - rail.left <= mounting.rail_length_mm
+        and rail.bottom == @y - 20
+        and rail.top == @y + 20
+    }
+    and every i in 1..@rails.size { @rails[i].left == @rails[i - 1].right }
+}
+
+// The rule for a line of rails.
+spec fn LaidLine.stands_on(self, rafters: Rafters, mounting: Mounting) -> Bool {
+  @is_unbroken(mounting)
+    and @feet.size >= 2
+    and every foot in @feet {
+      foot.y == @y
+        and foot.x >= rafters.first_mm
+        and (foot.x - rafters.first_mm) % rafters.spacing_mm == 0
+    }
+    and 0 < @feet[0].x - @rails[0].left <= mounting.max_overhang_mm
+    and 0 < @rails[@rails.size - 1].right - @feet[@feet.size - 1].x <= mounting.max_overhang_mm
+    and every i in 1..@feet.size { 0 < @feet[i].x - @feet[i - 1].x <= mounting.max_span_mm }
+}
+
+// It passes under the panel, and comes out on both sides.
+spec fn LaidLine.crosses(self, panel: Rect) -> Bool {
+  @rails.size > 0
+    and @rails[0].left < panel.left
+    and panel.right < @rails[@rails.size - 1].right
+    and panel.bottom < @y < panel.top
 }
 
 // Each piece of hardware on a face, and where it goes.
@@ -104,25 +160,92 @@ pub data Hardware {
   feet: List<Point> = [],
   mid_clamps: List<Point> = [],
   end_clamps: List<Point> = [],
+  lines: ProofOnly<List<LaidLine>> = proof_only([]),  // the same rails and feet, line by line
 }
 
-pub fn Hardware.mount(edit self, run: Run, rafters: Rafters, mounting: Mounting) {
+// Every rail and every foot is part of a line that follows the rule, and each joint has a splice.
+pub spec fn Hardware.stands_on(self, rafters: Rafters, mounting: Mounting) -> Bool {
+  @rails == @lines.flat_map(line => line.rails)
+    and @feet == @lines.flat_map(line => line.feet)
+    and every line in @lines { line.stands_on(rafters, mounting) }
+    and @splices.size == @rails.size - @lines.size
+}
+
+// One line crosses the lower half of the panel, and another the upper half.
+pub spec fn Hardware.carries(self, panel: Rect) -> Bool {
+  any line in @lines {
+    line.crosses(panel) and 2 * line.y < panel.bottom + panel.top
+  }
+    and any line in @lines {
+      line.crosses(panel) and 2 * line.y > panel.bottom + panel.top
+    }
+}
+
+// Each panel is held at four points, and a mid clamp holds two panels.
+pub spec fn Hardware.has_clamps_for(self, panels: Int) -> Bool {
+  2 * @mid_clamps.size + @end_clamps.size == 4 * panels
+}
+
+fn Hardware.lay(edit self, line: RailLine, y: Int, rafters: Rafters, mounting: Mounting) {
+  proved require is_supported(line, rafters, mounting) and @stands_on(rafters, mounting)
+  claim @stands_on(rafters, mounting)
+  claim @lines.size == old @lines.size + 1 and (old @lines).is_prefix_of(@lines)
+  claim every panel: Rect {
+    if line.span.left < panel.left
+        and panel.right < line.span.right
+        and panel.bottom < y < panel.top {
+      @lines[@lines.size - 1].crosses(panel)
+    }
+  }
+
+  claim @lines[@lines.size - 1].y == y
+
+  bottom = y - rail_width / 2
+  rails = cut_rails(line.span, mounting)
+    .map(rail => Rect { left: rail.left, bottom, right: rail.right, top: bottom + rail_width })
+  feet = line.feet.map(rafter => Point { x: rafters.x(rafter), y })
+  prove LaidLine { y, rails, feet }.stands_on(rafters, mounting)
+  @lines = proof_only(@lines + [LaidLine { y, rails, feet }])
+  @splices.append(rails[1..].map(rail => Point { x: rail.left, y }))
+  @rails.append(rails)
+  @feet.append(feet)
+}
+
+fn Hardware.mount(edit self, run: Run, rafters: Rafters, mounting: Mounting) {
+  proved require run.is_row() and @stands_on(rafters, mounting)
+  claim @stands_on(rafters, mounting)
+  claim every panel in run.panels { @carries(panel) }
+  claim every panel: Rect {
+    if (old self).carries(panel) { @carries(panel) }
+  }
+
+  claim @end_clamps.size == old @end_clamps.size + 4
+  claim @mid_clamps.size == old @mid_clamps.size + 2 * (run.panels.size - 1)
+
   first = run.panels[0]
   panels = Span { left: first.left, right: run.panels[run.panels.size - 1].right }
   line = rail_line(panels, run.room, rafters, mounting)
   inset = first.height() / 4
 
   for y in [first.bottom + inset, first.top - inset] {
-    for index, rail in cut_rails(line.span, mounting) {
-      bottom = y - rail_width / 2
-      @rails.push(Rect { left: rail.left, bottom, right: rail.right, top: bottom + rail_width })
-      if index > 0 { @splices.push(Point { x: rail.left, y }) }
-    }
-
-    for rafter in line.feet { @feet.push(Point { x: rafters.x(rafter), y }) }
+    @lay(line, y, rafters, mounting)
     for x in [panels.left, panels.right] { @end_clamps.push(Point { x, y }) }
     for panel in run.panels[1..] {
       @mid_clamps.push(Point { x: panel.left - mounting.panel_gap_mm / 2, y })
     }
   }
+}
+
+pub fn mount_all(runs: [Run], rafters: Rafters, mounting: Mounting) -> Hardware {
+  proved require every run in runs { run.is_row() }
+  claim result.stands_on(rafters, mounting)
+  claim every run in runs {
+    every panel in run.panels { result.carries(panel) }
+  }
+
+  claim result.has_clamps_for(runs.flat_map(run => run.panels).size)
+
+  var hardware = Hardware {}
+  for run in runs { hardware.mount(run, rafters, mounting) }
+  hardware
 }

@@ -61,7 +61,7 @@ def check_clear(face, areas):
 
 
 def check_support(face, mounting, rects):
-    """Joins spliced rails into lines, and checks the feet under each."""
+    """Joins spliced rails into lines, and checks the feet under each and the panels on top."""
     feet, lines = collections.defaultdict(list), []
     for left, bottom, right, top in rects["foot"]:
         feet[(bottom + top) // 2].append((left + right) // 2)
@@ -77,9 +77,19 @@ def check_support(face, mounting, rects):
     first, spacing = face["rafters"]["first_mm"], face["rafters"]["spacing_mm"]
     for y, left, right in lines:
         xs = sorted(x for x in feet[y] if left < x < right)
+        feet[y] = [x for x in feet[y] if not left < x < right]
         assert len(xs) >= 2 and all(x >= first and (x - first) % spacing == 0 for x in xs)
         assert max(xs[0] - left, right - xs[-1]) <= mounting["max_overhang_mm"]
         assert all(b - a <= mounting["max_span_mm"] for a, b in zip(xs, xs[1:]))
+    assert not any(feet.values()), "a foot has no rail on it"
+
+    spans = collections.defaultdict(list)
+    for y, left, right in lines:
+        spans[y].append((left, right))
+    for left, bottom, right, top in rects["panel"]:
+        quarter = (top - bottom) // 4
+        for y in (bottom + quarter, top - quarter):
+            assert sum(start < left and right < end for start, end in spans[y]) == 1
 
 
 def volts(design, size, name, celsius):
