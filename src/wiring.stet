@@ -1,6 +1,6 @@
 // Decides how many of the panels that fit are wired, and divides them into series chains. A chain
 // stays on one face, so that all its panels get the same sun, and has an input to itself.
-part wiring_proofs
+part wiring_proofs, wiring_progress
 
 import ./voltage { ChainLengths }
 
@@ -47,7 +47,8 @@ fn Limits.after(self, share: Share) -> Limits {
 // A group of faces has a reach: `reach[n]` is the most panels that they can hold in up to n chains,
 // if power is no limit. This gives that number with one more face in the group.
 fn reach_with(capacity: Size, reach: [Int], chains: Size, lengths: ChainLengths) -> Int {
-  proved require lengths.longest > 0 and rises_gently(reach, lengths) and chains < reach.size
+  proved require lengths.shortest <= lengths.longest
+  proved require rises_gently(reach, lengths) and chains < reach.size
   claim every share: Share {
     if share.chains <= chains and fits(share, capacity, lengths) {
       share.panels + reach[chains - share.chains] <= result
@@ -56,17 +57,22 @@ fn reach_with(capacity: Size, reach: [Int], chains: Size, lengths: ChainLengths)
     full_chains_are_best(capacity, reach, chains, lengths, share)
   }
 
+  claim can_reach(result, capacity, reach, chains, lengths)
+
   // No chain beats a full one, so the face gets all of those that it can, and perhaps one more.
   full = min(chains, capacity / lengths.longest)
   most = full * lengths.longest + reach[chains - full]
+  prove reaches_by(most, full, capacity, reach, chains, lengths)
   if full == chains or (full + 1) * lengths.shortest > capacity { return most }
+  prove reaches_by(capacity + reach[chains - full - 1], full + 1, capacity, reach, chains, lengths)
   max(most, capacity + reach[chains - full - 1])
 }
 
 // Returns a group's whole reach once a face has joined it.
 fn with_face(capacity: Size, reach: [Int], lengths: ChainLengths) -> List<Int> {
-  proved require lengths.longest > 0 and rises_gently(reach, lengths)
+  proved require lengths.shortest <= lengths.longest and rises_gently(reach, lengths)
   claim rises_gently(result, lengths) and covers(result, capacity, reach, lengths)
+  claim is_reached(result, capacity, reach, lengths)
 
   List.filled_by(reach.size, chains => reach_with(capacity, reach, chains, lengths))
 }
@@ -75,6 +81,9 @@ fn with_face(capacity: Size, reach: [Int], lengths: ChainLengths) -> List<Int> {
 fn reaches_from(capacities: [Size], limits: Limits) -> List<List<Int>> {
   proved require limits.lengths.shortest <= limits.lengths.longest
   claim are_reaches(result, capacities, limits)
+  claim every i, capacity in capacities {
+    is_reached(result[i], capacity, result[i + 1], limits.lengths)
+  }
 
   var reaches = List.filled(capacities.size + 1, List.filled(limits.chains + 1, 0))
   for i in reverse 0..capacities.size {
@@ -86,6 +95,10 @@ fn reaches_from(capacities: [Size], limits: Limits) -> List<List<Int>> {
     invariant every n in 0..=limits.chains { reaches[capacities.size][n] == 0 }
     invariant every j in i..capacities.size {
       covers(reaches[j], capacities[j], reaches[j + 1], limits.lengths)
+    }
+
+    invariant every j in i..capacities.size {
+      is_reached(reaches[j], capacities[j], reaches[j + 1], limits.lengths)
     }
 
     reaches[i] = with_face(capacities[i], reaches[i + 1], limits.lengths)
@@ -103,6 +116,11 @@ fn most_wired(reach: [Int], limits: Limits) -> Int {
 // Returns the most that a face can take of `left.panels`, if the later faces have to wire the rest.
 fn largest_share(capacity: Size, later: [Int], left: Limits) -> Share {
   proved require left.lengths.shortest <= left.lengths.longest and left.chains < later.size
+  proved require any taken in 0..=capacity {
+    can_take(taken, later, left.lengths, left.chains, left.panels)
+  }
+
+  claim never panics
   claim is_largest(result, capacity, later, left.lengths, left.chains, left.panels)
 
   for panels in reverse 0..min(capacity, left.panels) + 1 {
@@ -138,13 +156,23 @@ pub fn share_out(capacities: [Size], limits: Limits) -> List<Share> {
   // The total is settled first, and then each face in turn takes all that it can of it.
   reaches = reaches_from(capacities, limits)
   goal = Limits { ..limits, panels: most_wired(reaches[0], limits) }
+  proof has_no_idle_chains(reaches, capacities, limits, 0)
+  proof needs_no_more_chains(
+    reaches[0],
+    limits.lengths,
+    min(limits.chains, limits.panels / limits.lengths.shortest),
+    limits.chains,
+  )
   var shares = List<Share>(), left = goal
   for i, capacity in capacities {
     invariant shares.size == i and are_largest(shares, capacities, reaches, goal)
     invariant left.lengths == limits.lengths
     invariant left.chains == goal.chains - chains_in(shares)
     invariant left.panels == goal.panels - panels_in(shares)
+    invariant can_wire(reaches[i], left)
 
+    proof has_no_idle_chains(reaches, capacities, limits, i + 1)
+    proof some_share_will_do(reaches[i], capacity, reaches[i + 1], left)
     share = largest_share(capacity, reaches[i + 1], left)
     shares.push(share)
     left = left.after(share)
