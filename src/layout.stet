@@ -1,15 +1,18 @@
 // Searches for the rows that hold the most panels, and sets panels out in them.
+part layout_proofs
+
 import ./clearance { FreeRoof }
-import ./equipment { Mounting, Panel }
+import ./equipment { Mounting, Panel, PanelSide }
 import ./geometry { Rect, Span }
 import ./racking { Run }
 import ./roof { Face }
+import ./units { Margin }
 
 // How the panels of each row are turned. When two styles do equally well, the earlier one is used.
 pub type Style = portrait | landscape | mixed
 
 // A panel's size as it lies on the roof.
-data Shape { width: Int, height: Int }
+pub data Shape { width: PanelSide, height: PanelSide }
 
 fn shapes(style: Style, panel: Panel) -> List<Shape> {
   upright = Shape { width: panel.width_mm, height: panel.length_mm }
@@ -35,6 +38,33 @@ fn slots_in_row(roof: FreeRoof, shape: Shape, bottom: Int, mounting: Mounting) -
   })
 }
 
+// How many panels a row holds, once it's known where it goes.
+spec fn room_in_row(roof: FreeRoof, shape: Shape, bottom: Int, mounting: Mounting) -> Int {
+  opaque
+  panels_in(slots_in_row(roof, shape, bottom, mounting))
+}
+
+spec fn panels_in(slots: [Slot]) -> Int { slots.sum(slot => slot.count) }
+
+// A row in any layout that someone might propose.
+pub data Row { shape: Shape, bottom: Margin, panels: Size }
+
+// The rows go up the face with a gap between them, and each has room for its panels.
+spec fn is_stack(rows: [Row], roof: FreeRoof, mounting: Mounting) -> Bool {
+  every row in rows {
+    row.bottom < roof.face.slope_mm
+      and 0 < row.panels <= room_in_row(roof, row.shape, row.bottom, mounting)
+  }
+    and every i in 1..rows.size {
+      rows[i - 1].bottom + rows[i - 1].shape.height + mounting.row_gap_mm <= rows[i].bottom
+    }
+}
+
+pub spec fn can_lay(rows: [Row], face: Face, panel: Panel, mounting: Mounting) -> Bool {
+  is_stack(rows, FreeRoof(face), mounting)
+    and every row in rows { panel.lies_as(row.shape.width, row.shape.height) }
+}
+
 // The best that can be done from some height up, and the row that starts at that height, if any.
 data Choice { panels: Int = 0, runs: Int = 0, row: Shape? = none }
 
@@ -45,6 +75,11 @@ fn Choice.score(self) -> (Int, Int) { (@panels, -@runs) }
 // lower row, which keeps the rows together.
 fn best_rows(roof: FreeRoof, shapes: [Shape], mounting: Mounting) -> List<Slot> {
   claim every slot in result { shapes.has(slot.shape) }
+  claim every rows: [Row] {
+    if is_stack(rows, roof, mounting) and every row in rows { shapes.has(row.shape) } {
+      rows.sum(row => row.panels) <= panels_in(result)
+    }
+  }
 
   slope = roof.face.slope_mm
   var best = List.filled(slope + 1, Choice {})
@@ -53,8 +88,16 @@ fn best_rows(roof: FreeRoof, shapes: [Shape], mounting: Mounting) -> List<Slot> 
       if choice.row is some(shape) { shapes.has(shape) }
     }
 
+    invariant best.size == slope + 1 and best[slope].panels == 0
+    invariant every at in bottom..slope { is_settled(best, at, roof, shapes, mounting) }
+
     best[bottom] = Choice { ..best[bottom + 1], row: none }
-    for shape in reverse shapes {
+    spec before = best
+    for tried, shape in reverse shapes {
+      invariant best.size == slope + 1
+        and every at in 0..=slope { at == bottom or best[at] == before[at] }
+      invariant is_settled(best, bottom, roof, shapes[tried..], mounting)
+
       slots = slots_in_row(roof, shape, bottom, mounting)
       if slots.is_empty() { continue }
       above = best[min(bottom + shape.height + mounting.row_gap_mm, slope)]
@@ -70,6 +113,8 @@ fn best_rows(roof: FreeRoof, shapes: [Shape], mounting: Mounting) -> List<Slot> 
 
   var chosen = List<Slot>(), bottom = 0
   while bottom < slope {
+    invariant 0 <= bottom and panels_in(chosen) + best[min(bottom, slope)].panels == best[0].panels
+
     if best[bottom].row is some(shape) {
       chosen.append(slots_in_row(roof, shape, bottom, mounting))
       bottom += shape.height + mounting.row_gap_mm
@@ -78,21 +123,44 @@ fn best_rows(roof: FreeRoof, shapes: [Shape], mounting: Mounting) -> List<Slot> 
     }
   }
 
+  prove every rows: [Row] {
+    if is_stack(rows, roof, mounting) and every row in rows { shapes.has(row.shape) } {
+      rows.sum(row => row.panels) <= best[0].panels
+    }
+  } by {
+    no_stack_is_better(rows, best, 0, roof, shapes, mounting)
+  }
+
   chosen
 }
 
 // The slots go from the eave up, and from left to right.
 pub type Layout { pub readonly style: Style, slots: List<Slot> }
 
-pub fn Layout.capacity(self) -> Size { @slots.sum(slot => slot.count) }
+pub fn Layout.capacity(self) -> Size {
+  claim result == @room()
+
+  @slots.sum(slot => slot.count)
+}
+
+// The capacity, for claims that can't suppose that its sum fits.
+pub spec fn Layout.room(self) -> Int { panels_in(@slots) }
 
 pub spec fn Layout.is_for(self, panel: Panel) -> Bool {
   every slot in @slots { panel.lies_as(slot.shape.width, slot.shape.height) }
 }
 
+// No stack of rows puts more than `count` panels on the face.
+pub spec fn holds_the_most(count: Int, face: Face, panel: Panel, mounting: Mounting) -> Bool {
+  every rows: [Row] {
+    if can_lay(rows, face, panel, mounting) { rows.sum(row => row.panels) <= count }
+  }
+}
+
 // Returns the best layout in each style that the panel allows.
 pub fn try_layouts(face: Face, panel: Panel, mounting: Mounting) -> List<Layout> {
   claim every layout in result { layout.is_for(panel) }
+  claim any layout in result { holds_the_most(layout.room(), face, panel, mounting) }
 
   roof = FreeRoof(face)
   Style.all
@@ -133,7 +201,7 @@ fn Slot.run(self, column: Int, mounting: Mounting) -> Run {
     area.right - area.left == @shape.width and area.top - area.bottom == @shape.height
   }
 
-  claim if @shape.width >= 0 and @shape.height >= 100 { result.is_row() }
+  claim result.is_row()
 
   leeway = @leeway(mounting)
   pitch = @pitch(mounting)

@@ -207,6 +207,13 @@ spec fn limits_of(design: Design) -> Limits {
 pub fn Plan.new(design: Design) -> Plan {
   claim if succeeds { result.design == design }
 
+  // The chains are chosen from as many panels as any rows could hold.
+  claim if succeeds {
+    every each in result.faces {
+      layout.holds_the_most(each.capacity(), each.face, design.panel, design.mounting)
+    }
+  }
+
   // No other choice of chains wires more panels, or as many with more on an earlier face.
   claim if succeeds {
     every other: [Share] {
@@ -219,6 +226,10 @@ pub fn Plan.new(design: Design) -> Plan {
   limits = inverter_limits(design)
   tried = design.faces.map(face => layout.try_layouts(face, design.panel, design.mounting))
   capacities = tried.map(layouts => best_capacity(layouts))
+  prove every i, face in design.faces {
+    layout.holds_the_most(capacities[i], face, design.panel, design.mounting)
+  }
+
   shares = wiring.share_out(capacities, limits)
   chains_in_all = shares.sum(share => share.chains)
   if chains_in_all == 0 {
