@@ -5,6 +5,7 @@ The rules are worked out again from SPEC.md, NOTES.md, the design and the files 
 """
 import collections
 import csv
+import functools
 import itertools
 import json
 import math
@@ -43,6 +44,11 @@ def overlap(a, b):
     return a[0] < b[2] and b[0] < a[2] and a[1] < b[3] and b[1] < a[3]
 
 
+def keep_out(zone):
+    x, y, extra = zone["x_mm"], zone["y_mm"], zone["clearance_mm"]
+    return (x - extra, y - extra, x + zone["width_mm"] + extra, y + zone["height_mm"] + extra)
+
+
 def check_clear(face, areas):
     eave, slope = face["eave_mm"], face["slope_mm"]
     start, clear = face["ridge_start_mm"], face["clear_edges_mm"]
@@ -55,8 +61,7 @@ def check_clear(face, areas):
                 inside = (x2 - x1) * (y - y1) - (y2 - y1) * (x - x1)
                 assert inside >= width * math.hypot(x2 - x1, y2 - y1)
     for zone in face["obstacles"] + face["paths"]:
-        x, y, extra = zone["x_mm"], zone["y_mm"], zone["clearance_mm"]
-        out = (x - extra, y - extra, x + zone["width_mm"] + extra, y + zone["height_mm"] + extra)
+        out = keep_out(zone)
         assert not any(overlap(out, area) for area in areas)
 
 
@@ -122,9 +127,93 @@ def check_shown_volts(design, sizes, summary, wiring_texts):
         for cold_open, cold_working, hot_working in figures]
 
 
+def row_counts(face, mounting, width, height):
+    """Returns how many panels of this size fit in a row, by the height of its lower edge."""
+    eave, slope, clear = face["eave_mm"], face["slope_mm"], face["clear_edges_mm"]
+    first, spacing = face["rafters"]["first_mm"], face["rafters"]["spacing_mm"]
+    end, overhang, gap = (mounting[key + "_mm"] for key in ("rail_end", "max_overhang", "panel_gap"))
+    keep_outs = sorted(map(keep_out, face["obstacles"] + face["paths"]))
+
+    def inset(lean, path, bottom):
+        edge = math.ceil(math.hypot(lean, slope))
+        return math.ceil((path * edge + lean * (bottom + height * (lean > 0))) / slope)
+
+    @functools.cache
+    def in_stretch(left, right):
+        feet = [x for x in range(first, right - end + 1, spacing) if x >= left + end]
+        if len(feet) < 2:
+            return 0
+        rail = min(right, feet[-1] + overhang) - max(left, feet[0] - overhang)
+        return (rail - 2 * end + gap) // (width + gap)
+
+    counts = collections.Counter()
+    for bottom in range(clear["eave"], slope - clear["ridge"] - height + 1):
+        left = inset(face["ridge_start_mm"], clear["left"], bottom)
+        right = eave - inset(eave - face["ridge_start_mm"] - face["ridge_mm"], clear["right"], bottom)
+        for area in keep_outs:
+            if area[1] < bottom + height and bottom < area[3]:
+                counts[bottom] += in_stretch(left, min(right, area[0]))
+                left = max(left, area[2])
+        counts[bottom] += in_stretch(left, right)
+    return counts
+
+
+def layouts(design, face):
+    """Returns the most panels that each style of rows can hold, working up from the eave."""
+    panel, mounting = design["panel"], design["mounting"]
+    short, long = panel["width_mm"], panel["length_mm"]
+    upright = (long, row_counts(face, mounting, short, long))
+    sideways = (short, row_counts(face, mounting, long, short))
+
+    def most(shapes):
+        below = [0]  # the most panels that fit below each height
+        for top in range(1, face["slope_mm"] + 1):
+            best = below[-1]
+            for height, counts in shapes:
+                if top - height in counts:
+                    under = below[max(top - height - mounting["row_gap_mm"], 0)]
+                    best = max(best, under + counts[top - height])
+            below.append(best)
+        return below[-1]
+
+    styles = {"portrait": [upright]}
+    if panel.get("allows_landscape", True):
+        styles.update(landscape=[sideways], mixed=[upright, sideways])
+    return {style: most(shapes) for style, shapes in styles.items()}
+
+
+def chain_lengths(design, capacity):
+    return [size for size in range(1, capacity + 1) if is_within_limits(design, size)]
+
+
+def face_notes(design, tried, chains, free_inputs):
+    """Returns what the summary and the roof sheet have to say of a face with these chains."""
+    capacity, wired = max(tried.values()), sum(chains)
+    counts = ", ".join(f"{style} {count}" for style, count in tried.items())
+    notes = [f"Panels that fit in each row layout: {counts}."]
+    if wired < capacity:
+        sizes = chain_lengths(design, capacity)
+
+        def can_grow(most_chains):
+            return sizes and any(n * sizes[0] <= capacity and n * sizes[-1] > wired
+                                 for n in range(1, most_chains + 1))
+
+        reason = ("the inverter can't take more power" if can_grow(len(chains) + free_inputs) else
+                  "the inverter has no free input" if can_grow(capacity) else
+                  "chains within the voltage limits can't take more")
+        notes.append(f"{panel_count(capacity - wired)} left off, as {reason}.")
+    return notes
+
+
+def panel_count(count):
+    return "1 panel" if count == 1 else f"{count} panels"
+
+
 def best_chains(design, capacities):
     """Tries every count of panels on every face, and returns the sizes of each face's chains."""
-    sizes = [size for size in range(1, max(capacities) + 1) if is_within_limits(design, size)]
+    sizes = chain_lengths(design, max(capacities))
+    if not sizes:
+        return [[] for _ in capacities]
     inputs = design["inverter"]["inputs"]
     most = design["inverter"]["max_panel_watts"] // design["panel"]["watts"]
 
@@ -191,15 +280,19 @@ def audit(design, best=None):
     with open("design.json", "w") as file:
         json.dump(design, file)
     run = subprocess.run([os.environ["PROGRAM"], "design.json", "set"], capture_output=True)
-    if run.returncode == 1 and b"no system is possible" in run.stderr:
+
+    layouts_of = functools.cache(lambda face: layouts(design, json.loads(face)))
+    tried = [layouts_of(json.dumps(face)) for face in design["faces"]]
+    best = best or best_chains(design, [max(each.values()) for each in tried])
+    if not any(best):
+        assert run.returncode == 1 and b"no system is possible" in run.stderr, run.stderr
         return 0
     assert run.returncode == 0, run.stderr
 
-    # How many panels fit on each face is taken from the summary.
     summary = run.stdout.decode()
-    capacities = [max(map(int, re.findall(r"\d+", line)))
-                  for line in re.findall(r"each row layout: .*", summary)]
-    best = best or best_chains(design, capacities)
+    free_inputs = design["inverter"]["inputs"] - sum(map(len, best))
+    notes = [face_notes(design, each, chains, free_inputs) for each, chains in zip(tried, best)]
+    assert re.findall(r"^  (?!Chain)(.*)", summary, re.M) == list(itertools.chain(*notes)), summary
     inputs = itertools.count(1)
     numbered = [{next(inputs): size for size in face} for face in best]
     assert [[(int(number), int(size)) for number, size in re.findall(r"Chain (\d+): (\d+)", face)]
@@ -209,12 +302,14 @@ def audit(design, best=None):
     for number, face in enumerate(design["faces"], 1):
         rects, texts = read_sheet(f"roof-{number}.svg")
         assert traced_chains(f"roof-{number}.svg", rects["panel"]) == numbered[number - 1]
+        assert all(note in texts for note in notes[number - 1])
         assert len(rects["panel"]) == sum(best[number - 1])
         check_clear(face, rects["panel"] + rects["rail"])
         check_support(face, design["mounting"], rects)
         for left, bottom, right, top in rects["panel"]:
             size = sorted([right - left, top - bottom])
             assert size == [design["panel"]["width_mm"], design["panel"]["length_mm"]]
+            assert right - left == size[0] or design["panel"].get("allows_landscape", True)
         drawn.update({kind: len(rects[kind]) for kind in ITEMS})
 
     with open("set/parts.csv", encoding="utf-8-sig", newline="") as file:
@@ -227,7 +322,7 @@ def audit(design, best=None):
     wired = [(number, size, roof) for roof, face in enumerate(numbered, 1)
              for number, size in face.items()]
     assert [text for text in texts if text.startswith("Chain ")] == [
-        f"Chain {number}: {size} panel{'s' * (size > 1)} in series, on roof {roof}"
+        f"Chain {number}: {panel_count(size)} in series, on roof {roof}"
         for number, size, roof in wired]
     assert tags(texts) == [f"{number}.{i + 1}" for number, size, _ in wired for i in range(size)]
     assert [text for text in texts if " Input " in text] == [
@@ -261,9 +356,27 @@ def random_design(between):
     design["inverter"].update(tracking_min_volts=between(40, 250), inputs=between(1, 6),
                               max_panel_watts=between(3000, 30000))
     design["mounting"].update(rail_length_mm=between(1500, 6000), max_span_mm=between(900, 2000),
-                              max_overhang_mm=between(40, 700), panel_gap_mm=between(0, 30))
+                              max_overhang_mm=between(40, 700), panel_gap_mm=between(0, 30),
+                              row_gap_mm=between(0, 200), rail_end_mm=between(1, 40))
+    design["panel"]["allows_landscape"] = between(0, 4) > 0
     design["faces"] = [random_face(between, between(2000, 15000), between(2000, 8000), between(0, 5))
                        for _ in range(between(1, 3))]
+    return design
+
+
+def odd_design(between):
+    """Mounting figures that no maker gives, but that the program accepts."""
+    def either(low, usual, high):
+        return [low, high, between(low, usual), between(low, usual), between(low, usual)][between(0, 4)]
+    design = random_design(between)
+    end, overhang = sorted([either(1, 300, 900), either(1, 900, 100_000)])
+    span = either(100, 3000, 100_000)
+    design["mounting"] = {"rail_length_mm": either(500, 3000, 100_000), "rail_end_mm": end,
+                          "max_span_mm": span, "max_overhang_mm": overhang,
+                          "panel_gap_mm": either(0, 100, 2000), "row_gap_mm": either(0, 100, 100_000)}
+    design["inverter"]["tracking_min_volts"] = 1
+    for face in design["faces"]:
+        face["rafters"] = {"first_mm": between(-9000, 3000), "spacing_mm": between(100, min(span, 3000))}
     return design
 
 
@@ -292,5 +405,6 @@ def many_faces_design():
 between = random.Random(2).randint
 counts = [audit(random_design(between)) for _ in range(150)]
 assert sum(count > 0 for count in counts) > 100, "too few designs were planned to show much"
+assert sum(audit(odd_design(between)) > 0 for _ in range(40)) > 25
 assert audit(largest_design(between)) > 3000
 assert audit(many_faces_design(), [[10]] * 600 + [[11, 10]] * 142 + [[9, 9]] + [[]] * 457) == 9000
