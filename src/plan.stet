@@ -27,7 +27,7 @@ pub type FacePlan {
   claim every i in 0..@panels.size {
     every j in 0..i { not @panels[i].overlaps(@panels[j]) }
   }
-  claim wiring.has_each_panel_once(@chains, @panels.size)
+  claim wiring.has_each_panel_once(@chains, @panels.size) and wiring.are_even(@chains)
 
 spec fn FacePlan.is_mounted(self, mounting: Mounting) -> Bool {
   @hardware.stands_on(@face.rafters, mounting)
@@ -51,7 +51,7 @@ pub type Plan { pub readonly design: Design, pub readonly faces: List<FacePlan> 
   claim every each in @faces {
     every chain in each.chains { voltage.is_within_limits(@design, chain.size) }
   }
-  claim @faces.sum(each => each.chains.size) <= @design.inverter.inputs
+  claim 1 <= @faces.sum(each => each.chains.size) <= @design.inverter.inputs
   claim @faces.sum(each => each.panels.size) * @design.panel.watts
     <= @design.inverter.max_panel_watts
   claim @design.panel.isc <= @design.inverter.max_isc
@@ -204,6 +204,16 @@ spec fn limits_of(design: Design) -> Limits {
   }
 }
 
+// Whether a single chain of `size` panels, in these rows, would work.
+spec fn is_a_system(design: Design, face: Face, rows: [layout.Row], size: Size) -> Bool {
+  (panel, inverter) = (design.panel, design.inverter)
+  layout.can_lay(rows, face, panel, design.mounting)
+    and size <= rows.sum(row => row.panels)
+    and voltage.is_within_limits(design, size)
+    and size * panel.watts <= inverter.max_panel_watts
+    and panel.isc <= inverter.max_isc
+}
+
 pub fn Plan.new(design: Design) -> Plan {
   claim if succeeds { result.design == design }
 
@@ -219,6 +229,23 @@ pub fn Plan.new(design: Design) -> Plan {
     every other: [Share] {
       if wiring.is_allowed(other, result.faces.map(each => each.capacity()), limits_of(design)) {
         wiring.is_no_better(other, result.faces.map(each => each.share()))
+      }
+    }
+  }
+
+  // No face's panels would go in fewer chains.
+  claim if succeeds {
+    every each in result.faces {
+      each.chains.is_empty()
+        or (each.chains.size - 1) * limits_of(design).lengths.longest < each.panels.size
+    }
+  }
+
+  // A design is only refused if no face has room for a chain that the inverter can take.
+  claim if fails {
+    every face in design.faces {
+      every rows: [layout.Row] {
+        every size: Size { not is_a_system(design, face, rows, size) }
       }
     }
   }

@@ -144,6 +144,13 @@ pub fn share_out(capacities: [Size], limits: Limits) -> List<Share> {
     if is_allowed(other, capacities, limits) { is_no_better(other, result) }
   }
 
+  // If there's room and power for one chain, something is wired.
+  claim if limits.chains > 0
+      and limits.lengths.shortest <= min(limits.lengths.longest, limits.panels)
+      and any capacity in capacities { limits.lengths.shortest <= capacity } {
+    result.sum(share => share.chains) > 0
+  }
+
   // No face's panels would go in fewer chains.
   claim every share in result {
     share.chains == 0 or (share.chains - 1) * limits.lengths.longest < share.panels
@@ -184,6 +191,15 @@ pub fn share_out(capacities: [Size], limits: Limits) -> List<Share> {
     none_is_better(other, shares, capacities, limits, reaches, goal)
   }
 
+  prove every i, capacity in capacities {
+    if limits.chains > 0 and limits.lengths.shortest <= min(capacity, limits.panels) {
+      chains_in(shares) > 0
+    }
+  } by {
+    one_chain_is_allowed(capacities, limits, i)
+    no_panels_without_chains(shares, limits.lengths)
+  }
+
   shares
 }
 
@@ -196,12 +212,20 @@ pub spec fn has_each_panel_once(chains: [Chain], panels: Int) -> Bool {
   }
 }
 
+pub spec fn are_even(chains: [Chain]) -> Bool {
+  every chain in chains {
+    every other in chains { chain.size <= other.size + 1 }
+  }
+}
+
 // Divides a share into chains that are as even as they can be.
 pub fn split(share: Share, lengths: ChainLengths) -> List<Chain> {
   proved require can_split(share, lengths)
   claim result.size == share.chains and has_each_panel_once(result, share.panels)
   claim every chain in result { lengths.shortest <= chain.size <= lengths.longest }
+  claim are_even(result)
 
+  spec least = share.panels / max(share.chains, 1)
   var chains = List<Chain>(), first = 0
   for made in 0..share.chains {
     invariant can_split(
@@ -209,6 +233,10 @@ pub fn split(share: Share, lengths: ChainLengths) -> List<Chain> {
       lengths,
     )
     invariant has_each_panel_once(chains, first)
+    invariant (share.chains - made) * least
+      <= share.panels - first
+      <= (share.chains - made) * (least + 1)
+    invariant every chain in chains { least <= chain.size <= least + 1 }
 
     size = (share.panels - first).ceil_div(share.chains - made)
     chains.push(Chain { first, size })

@@ -154,3 +154,30 @@ proof fn some_share_will_do(reach: [Int], capacity: Int, later: [Int], left: Lim
     takes_the_rest(reach[n], capacity, later, left, n, own)
   }
 }
+
+// A choice with just one chain, of the shortest length, on this face.
+spec fn one_chain(faces: Int, face: Int, lengths: ChainLengths) -> List<Share> {
+  range_list(0, faces).map(i => if i == face {
+    Share { panels: lengths.shortest, chains: 1 }
+  } else {
+    Share { panels: 0, chains: 0 }
+  })
+}
+
+proof fn one_chain_is_allowed(capacities: [Size], limits: Limits, face: Int) {
+  spec lengths = limits.lengths
+  spec shares = one_chain(capacities.size, face, lengths)
+
+  require 0 <= face < capacities.size and limits.chains > 0
+  require lengths.shortest <= min(lengths.longest, min(capacities[face], limits.panels))
+
+  claim is_allowed(shares, capacities, limits) and panels_in(shares) > 0
+
+  prove panels_in(shares[..face]) == 0 and panels_in(shares[face + 1..]) == 0
+  prove chains_in(shares[..face]) == 0 and chains_in(shares[face + 1..]) == 0
+}
+
+proof fn no_panels_without_chains(shares: [Share], lengths: ChainLengths) {
+  require every share in shares { can_split(share, lengths) }
+  claim if panels_in(shares) > 0 { chains_in(shares) > 0 }
+}
