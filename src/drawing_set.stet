@@ -35,6 +35,19 @@ fn all_sheets(title: Str, pictures: [Html]) -> Html {
 }
 
 pub fn documents(planned: Plan) -> List<Document> {
+  claim every document in result { summary.is_marked(document.contents) }
+
+  all = render(planned)
+
+  // The prover can't follow text through the XML and CSV writers, so what they give is checked.
+  if not all.all(document => document.contents.contains(summary.review_mark)) {
+    panic("a file lacks the review mark")
+  }
+
+  all
+}
+
+fn render(planned: Plan) -> List<Document> {
   drawn = sheets(planned)
   var all = List<Document>(), pictures = List<Html>()
   for index, (name, page) in drawn {
@@ -75,6 +88,7 @@ pub data FolderInUse { name: Text }
 
 // The folder is replaced whole, so that it never has one plan's drawings and another's parts list.
 pub fn save(folder: Path, all: [Document]) {
+  proved require every document in all { summary.is_marked(document.contents) }
   claim before file_trees.save_tree_with(_, _, _) { foreign_entry returned none }
 
   if foreign_entry(folder) is some(name) { fail FolderInUse { name } }

@@ -9,6 +9,9 @@ import ./drawing_set
 import ./plan { Plan }
 import ./summary
 
+// Nothing is written but a drawing set, which save only takes once it has been checked.
+claim never uses files except [io.read_text, drawing_set.save]
+
 // Plans rooftop solar from the roof and equipment figures in the JSON file DESIGN, and
 // writes the drawing set to FOLDER, in place of any earlier set there.
 data Options { design: cli.File, folder: cli.File }

@@ -89,6 +89,8 @@ pub fn Sheet.paragraph(edit self, text: Str, font: Font = Font {}) {
 
 // The only way to get a sheet's SVG, so every sheet has the review mark.
 pub fn Sheet.svg(self, number: Int, total: Int) -> Html {
+  claim summary.is_marked(result.text())
+
   height = @y + 76
   mark = label(margin, 36, summary.review_mark, Font { size: 15, is_bold: true, color: red })
   count = label(width - margin, 36, "Sheet {number} of {total}", Font { anchor: :end })

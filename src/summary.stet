@@ -5,6 +5,8 @@ import ./voltage
 
 pub const review_mark = "FOR INSTALLER REVIEW - NOT FOR CONSTRUCTION"
 
+pub spec fn is_marked(text: Str) -> Bool { text.contains("FOR INSTALLER REVIEW") }
+
 pub fn system_size(planned: Plan) -> Text {
   count = planned.faces.sum(each => each.panels.size)
   chains = planned.faces.sum(each => each.chains.size).with_noun("chain", "chains")
@@ -22,6 +24,8 @@ pub fn face_notes(each: FacePlan) -> List<Text> {
 }
 
 pub fn lines(planned: Plan) -> List<Text> {
+  claim result.size > 0 and is_marked(result[0])
+
   var all: List<Text> = [review_mark, "{planned.design.title}: {system_size(planned)}"]
   for each in planned.faces {
     rows = if each.panels.is_empty() { "" } else { " in {each.style.name} rows" }

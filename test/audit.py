@@ -40,6 +40,17 @@ def read_sheet(name):
     return rects, texts
 
 
+def check_all_sheets(faces):
+    """The folder has just the set's files, and all.html has each sheet, in order."""
+    def read(name):
+        with open("set/" + name, encoding="utf-8") as file:
+            return file.read()
+    names = [f"roof-{number + 1}.svg" for number in range(faces)] + ["wiring.svg", "parts.svg"]
+    assert sorted(os.listdir("set")) == sorted(names + ["parts.csv", "all.html"])
+    page = read("all.html").replace("\u0007", "\ufffd")  # XML can't hold a control character.
+    assert page[page.index("<svg"):page.index("</html>")] == "".join(map(read, names))
+
+
 def overlap(a, b):
     return a[0] < b[2] and b[0] < a[2] and a[1] < b[3] and b[1] < a[3]
 
@@ -290,6 +301,8 @@ def audit(design, best=None):
     assert run.returncode == 0, run.stderr
 
     summary = run.stdout.decode()
+    assert summary.startswith("FOR INSTALLER REVIEW")
+    check_all_sheets(len(design["faces"]))
     free_inputs = design["inverter"]["inputs"] - sum(map(len, best))
     notes = [face_notes(design, each, chains, free_inputs) for each, chains in zip(tried, best)]
     assert re.findall(r"^  (?!Chain)(.*)", summary, re.M) == list(itertools.chain(*notes)), summary
@@ -317,6 +330,7 @@ def audit(design, best=None):
     assert all(drawn[kind] == int(listed[item]["Quantity"]) for kind, item in ITEMS.items())
     by_face = [int(cell) for title, cell in listed["Panels"].items() if title.startswith("Roof ")]
     assert by_face == list(map(sum, best))
+    assert all("FOR INSTALLER REVIEW" in row["Status"] for row in listed.values())
 
     rects, texts = read_sheet("wiring.svg")
     wired = [(number, size, roof) for roof, face in enumerate(numbered, 1)
