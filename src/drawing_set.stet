@@ -6,6 +6,7 @@ import system
 import ./parts
 import ./parts_sheet
 import ./plan { Plan }
+import ./read_back
 import ./roof_sheet
 import ./sheet { Sheet }
 import ./summary
@@ -36,6 +37,7 @@ fn all_sheets(title: Str, pictures: [Html]) -> Html {
 
 pub fn documents(planned: Plan) -> List<Document> {
   claim every document in result { summary.is_marked(document.contents) }
+  claim read_back.counts_agree(result)
 
   all = render(planned)
 
@@ -43,6 +45,8 @@ pub fn documents(planned: Plan) -> List<Document> {
   if not all.all(document => document.contents.contains(summary.review_mark)) {
     panic("a file lacks the review mark")
   }
+
+  if not read_back.counts_agree(all) { panic("the drawings and the parts list disagree") }
 
   all
 }
@@ -89,6 +93,7 @@ pub data FolderInUse { name: Text }
 // The folder is replaced whole, so that it never has one plan's drawings and another's parts list.
 pub fn save(folder: Path, all: [Document]) {
   proved require every document in all { summary.is_marked(document.contents) }
+  proved require read_back.counts_agree(all)
   claim before file_trees.save_tree_with(_, _, _) { foreign_entry returned none }
 
   if foreign_entry(folder) is some(name) { fail FolderInUse { name } }

@@ -56,6 +56,14 @@ fn roof_line(planned: Plan, part: Part) -> Line {
 }
 
 pub fn lines(planned: Plan) -> List<Line> {
+  claim every part: Part {
+    any line in result {
+      line.item == part.title
+        and line.total == planned.faces.sum(each => quantity(each, part))
+        and line.by_face == planned.faces.map(each => quantity(each, part))
+    }
+  }
+
   inverter = planned.design.inverter
   used = planned.faces.sum(each => each.chains.size)
   description = "{inverter.model}: {used} of {inverter.inputs.with_noun("input", "inputs")} used"
