@@ -67,9 +67,9 @@ fn render(planned: Plan) -> List<Document> {
 }
 
 fn is_document_name(name: Str) -> Bool {
-  name is "wiring.svg" | "parts.svg" | "parts.csv" | "all.html"
-    or (name.starts_with("roof-")
-      and name.trim_prefix("roof-").trim_suffix(".svg").to_u64() is not none)
+  if name is "wiring.svg" | "parts.svg" | "parts.csv" | "all.html" { return true }
+  number = name.trim_prefix("roof-").trim_suffix(".svg").to_u64() else return false
+  number > 0 and name == "roof-{number}.svg"
 }
 
 // Returns a name in the folder that isn't part of an earlier set.

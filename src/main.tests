@@ -100,6 +100,16 @@ test "a folder with other files in it is left alone" with scenarios {
   })
 }
 
+test "a sheet that was kept under another name isn't removed with the set" with scenarios {
+  name = each("roof-1", "roof-01.svg", "roof-0.svg", "roof-1.svg.bak")
+  with_earlier_set(() => {
+    sheet = read_file("set/roof-1.svg") else panic("every set has a first roof")
+    write_file("set/{name}", sheet)
+    expect run_command("smaller.json set").exit_code == 3
+    expect read_file("set/{name}") == sheet
+  })
+}
+
 test "whatever fails, the folder has the old set or the new one" with scenarios {
   with_earlier_set(() => check_all_or_nothing("smaller.json set"))
 }
