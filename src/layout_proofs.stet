@@ -51,7 +51,6 @@ proof fn no_stack_is_better(
   decreases slope - from
 
   if from < slope {
-    prove is_settled(best, from, roof, shapes, mounting)
     if rows.size > 0 and rows[0].bottom == from {
       next = min(from + rows[0].shape.height + mounting.row_gap_mm, slope)
       no_stack_is_better(rows[1..], best, next, roof, shapes, mounting)

@@ -131,8 +131,12 @@ pub fn chain_volts(design: Design, count: Size) -> ChainVolts {
       and result.cold_working <= design.inverter.tracking_max_volts
       and result.hot_working >= design.inverter.tracking_min_volts)
 
+  // The open-circuit voltage needn't be shown hot, as it's lower then.
   proof falls_with_heat(panel.voc, panel.voc_percent_per_c, cold, hot)
+
+  // The two working voltages are the ends of its range.
   proof falls_with_heat(panel.vmp, panel.vmp_percent_per_c, cold, hot)
+
   cold_working = working(design, design.temperatures.coldest_c)
   hot_working = working(design, design.temperatures.hottest_panel_c)
   ChainVolts {

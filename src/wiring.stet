@@ -62,9 +62,7 @@ fn reach_with(capacity: Size, reach: [Int], chains: Size, lengths: ChainLengths)
   // No chain beats a full one, so the face gets all of those that it can, and perhaps one more.
   full = min(chains, capacity / lengths.longest)
   most = full * lengths.longest + reach[chains - full]
-  prove reaches_by(most, full, capacity, reach, chains, lengths)
   if full == chains or (full + 1) * lengths.shortest > capacity { return most }
-  prove reaches_by(capacity + reach[chains - full - 1], full + 1, capacity, reach, chains, lengths)
   max(most, capacity + reach[chains - full - 1])
 }
 
@@ -87,16 +85,16 @@ fn reaches_from(capacities: [Size], limits: Limits) -> List<List<Int>> {
 
   var reaches = List.filled(capacities.size + 1, List.filled(limits.chains + 1, 0))
   for i in reverse 0..capacities.size {
-    invariant reaches.size == capacities.size + 1
     invariant every reach in reaches {
       reach.size == limits.chains + 1 and rises_gently(reach, limits.lengths)
     }
 
-    invariant every n in 0..=limits.chains { reaches[capacities.size][n] == 0 }
+    // No choice gets beyond a reach.
     invariant every j in i..capacities.size {
       covers(reaches[j], capacities[j], reaches[j + 1], limits.lengths)
     }
 
+    // Some choice gets to it.
     invariant every j in i..capacities.size {
       is_reached(reaches[j], capacities[j], reaches[j + 1], limits.lengths)
     }
@@ -173,12 +171,10 @@ pub fn share_out(capacities: [Size], limits: Limits) -> List<Share> {
   var shares = List<Share>(), left = goal
   for i, capacity in capacities {
     invariant shares.size == i and are_largest(shares, capacities, reaches, goal)
-    invariant left.lengths == limits.lengths
     invariant left.chains == goal.chains - chains_in(shares)
     invariant left.panels == goal.panels - panels_in(shares)
     invariant can_wire(reaches[i], left)
 
-    proof has_no_idle_chains(reaches, capacities, limits, i + 1)
     proof some_share_will_do(reaches[i], capacity, reaches[i + 1], left)
     share = largest_share(capacity, reaches[i + 1], left)
     shares.push(share)

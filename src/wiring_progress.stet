@@ -97,12 +97,7 @@ proof fn needs_no_more_chains(reach: [Int], lengths: ChainLengths, n: Int, chain
   claim 0 <= reach[n] and reach[n] <= reach[min(chains, reach[n] / lengths.shortest)]
   decreases n
 
-  rises_between(reach, lengths, 0, n)
-  if n > 0 and reach[n] == reach[n - 1] {
-    needs_no_more_chains(reach, lengths, n - 1, chains)
-  } else {
-    rises_between(reach, lengths, n, min(chains, reach[n] / lengths.shortest))
-  }
+  if n > 0 and reach[n] == reach[n - 1] { needs_no_more_chains(reach, lengths, n - 1, chains) }
 }
 
 // The face takes what the later faces can't wire, or else just enough to fill its own chains.
@@ -119,19 +114,10 @@ proof fn takes_the_rest(total: Int, capacity: Int, later: [Int], left: Limits, n
   rest = later[n - own]
   taken = max(own * lengths.shortest, left.panels - rest)
   used = taken.ceil_div(lengths.longest)
-  prove used <= own
-  prove used * lengths.shortest <= taken
   needs_no_more_chains(later, lengths, n - own, left.chains - used)
-  if taken != left.panels - rest {
-    prove n - own <= (left.panels - taken) / lengths.shortest
-    rises_between(
-      later,
-      lengths,
-      n - own,
-      min(left.chains - used, (left.panels - taken) / lengths.shortest),
-    )
-  }
+  if taken != left.panels - rest { prove n - own <= (left.panels - taken) / lengths.shortest }
 
+  // So largest_share stops here, if not before.
   prove can_take(taken, later, lengths, left.chains, left.panels)
 }
 
@@ -145,7 +131,6 @@ proof fn some_share_will_do(reach: [Int], capacity: Int, later: [Int], left: Lim
   claim any taken in 0..=capacity { can_take(taken, later, lengths, left.chains, left.panels) }
 
   n = min(left.chains, left.panels / lengths.shortest)
-  prove can_reach(reach[n], capacity, later, n, lengths)
   prove every own in 0..=n {
     if reaches_by(reach[n], own, capacity, later, n, lengths) {
       any taken in 0..=capacity { can_take(taken, later, lengths, left.chains, left.panels) }
@@ -172,9 +157,6 @@ proof fn one_chain_is_allowed(capacities: [Size], limits: Limits, face: Int) {
   require lengths.shortest <= min(lengths.longest, min(capacities[face], limits.panels))
 
   claim is_allowed(shares, capacities, limits) and panels_in(shares) > 0
-
-  prove panels_in(shares[..face]) == 0 and panels_in(shares[face + 1..]) == 0
-  prove chains_in(shares[..face]) == 0 and chains_in(shares[face + 1..]) == 0
 }
 
 proof fn no_panels_without_chains(shares: [Share], lengths: ChainLengths) {

@@ -173,9 +173,7 @@ proof fn stays_level(
   share = other[face]
   rest = other[face + 1..]
   prove share.panels + panels_in(rest) == panels
-  prove share.chains + chains_in(rest) <= chains
   used = share.panels.ceil_div(lengths.longest)
-  prove used <= share.chains
   within_reach(other, capacities, goal, reaches, face + 1, goal.chains)
   within_reach(
     other,
