@@ -27,6 +27,7 @@ pub type FacePlan {
   claim every i in 0..@panels.size {
     every j in 0..i { not @panels[i].overlaps(@panels[j]) }
   }
+  claim is_permutation(@panels, @runs.flat_map(run => run.panels))
   claim wiring.has_each_panel_once(@chains, @panels.size) and wiring.are_even(@chains)
 
 spec fn FacePlan.is_mounted(self, mounting: Mounting) -> Bool {

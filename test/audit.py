@@ -108,6 +108,18 @@ def check_support(face, mounting, rects):
             assert sum(start < left and right < end for start, end in spans[y]) == 1
 
 
+def check_measurements(panels, gap, texts):
+    """Setting out the runs that a roof sheet lists has to give just the panels that it draws."""
+    set_out = []
+    for text in texts:
+        if run := re.fullmatch(r"(\d+) panels?: x (\S+) to (\S+), y (\d+) to (\d+)\.", text):
+            count, left, right, bottom, top = map(int, run.groups())
+            pitch = Fraction(right - left + gap, count)
+            set_out += [(left + i * pitch, bottom, left + (i + 1) * pitch - gap, top)
+                        for i in range(count)]
+    assert sorted(set_out) == sorted(panels)
+
+
 def volts(design, size, name, celsius):
     percent = Fraction(str(design["panel"][name + "_percent_per_c"]))
     return size * Fraction(str(design["panel"][name])) * (1 + percent / 100 * (celsius - 25))
@@ -319,6 +331,7 @@ def audit(design, best=None):
         assert len(rects["panel"]) == sum(best[number - 1])
         check_clear(face, rects["panel"] + rects["rail"])
         check_support(face, design["mounting"], rects)
+        check_measurements(rects["panel"], design["mounting"]["panel_gap_mm"], texts)
         for left, bottom, right, top in rects["panel"]:
             size = sorted([right - left, top - bottom])
             assert size == [design["panel"]["width_mm"], design["panel"]["length_mm"]]
