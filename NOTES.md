@@ -1,7 +1,11 @@
 # Notes
 
 ## Open questions
-None.
+- Does rule 6 ask for a foot under each cut piece of a spliced rail? It's taken to be about the
+  spliced line as a whole, and the parts sheet asks the installer to check the splices. So a piece
+  that's shorter than the span can hang between two splices. With `rail_length_mm` at 1,000, 8 of the
+  example's 94 pieces have no foot. Giving each one a foot would take more holes in the roof, and a
+  refusal of rails that are shorter than the rafters' spacing.
 
 ## Rules that must always hold
 1. No panel or rail covers an obstacle or a clear path, or hangs over the edge of my roof.
@@ -30,6 +34,9 @@ None.
 - A "rail" in the counts is one cut piece. Offcuts aren't reused.
 - A panel may touch the boundary of a path or a clearance, and a voltage may equal its limit.
 - The voltages that are shown are rounded to 0.01 V, toward the limit that they have to meet.
+- A slanted edge's length is rounded up to a whole millimeter, so the path along it can be kept a
+  millimeter or so wider than was asked, and never narrower.
+- A run's rails stay within a stretch that's clear for the row's whole height.
 - A ridge that's centered over its eave is placed to the nearest whole millimeter.
 - These are refused as mistakes: an unknown field, an obstacle or a path that's beyond its face's
   length or height, rafters further apart than the rails can span, and a figure outside its range.

@@ -59,28 +59,51 @@ out.
 | `obstacles`, `paths` | optional lists of rectangles to keep off. Each has a `name`, the `x_mm` and `y_mm` of its lower left corner, `width_mm`, `height_mm` and an optional `clearance_mm` all around |
 
 ## How far you can rely on it
+The proofs are about the plan, given the figures as they were read. They say nothing of a run that
+stops with an internal error, which writes no drawings.
+
 **Proved, for every plan**
 - Each chain's open-circuit voltage is within the inverter's maximum, and its working voltage is
   within the tracking range, at both temperature extremes and between them. That takes voltage to
   change in a straight line with temperature, as data sheets do.
-- Every panel belongs to exactly one chain.
-- There are no more chains than inputs, and no more power or current than the inverter takes.
-- Given how many panels fit on each face, no other choice of chains wires more panels. No choice
-  that wires as many puts more on a face without taking some from a face listed before it. Each
-  face's panels are in the fewest chains that can hold them. That the search always arrives at a
-  choice, and that a face's chains are even, is only tested.
-- Each line of rails has at least two feet, all on rafters, within the span and overhang limits.
-  Cutting a line into rails, and putting them and the feet on the roof, is only tested.
+- The voltages that are worked out for an installer to read are those ones, rounded to 0.01 V. They
+  meet the limits just when the exact ones do.
+- Every panel belongs to exactly one chain, and every chain has an input of the inverter to itself.
+  There's no more power or current than the inverter takes.
+- Every panel has the data sheet's size, and only lies sideways if it's allowed to.
+- Every rail and every foot is part of an unbroken line of rails. Each line has at least two feet,
+  all on rafters, within the span and overhang limits, and no rail is longer than those that are
+  sold. This is about a spliced line as a whole: a cut piece that's shorter than the span may have
+  no foot of its own (see [NOTES.md](NOTES.md)).
+- Every panel lies on two lines. There are enough clamps to hold each panel at four points, and a
+  splice for each joint. Where the clamps and splices go is only tested.
+- No other stack of rows fits more panels on a face. That takes the program's own figure for how
+  many fit in one row at a given height, which is only tested.
+- Given how many fit on each face, no other choice of chains wires more panels. No choice that wires
+  as many puts more on a face without taking some from a face listed before it. Each face's panels
+  are in the fewest chains that can hold them, and those differ by one panel at most. The search
+  never runs out of choices to try.
+- "No system is possible" is only said if no face has room, by the same figure, for one chain that
+  the inverter can take.
 
-**Checked on every run,** before anything is written. The search for a layout isn't proved, but
-it's proved that these hold if the check passes.
+**Checked on every run,** before anything is written. The search for a layout isn't proved to pass
+its check, but it's proved that these hold if it does.
 - No panel or rail covers an obstacle, its clearance or a clear path, or goes over an edge.
 - No two panels overlap, and as many are placed as were wired.
 
+The finished files are checked too. It's proved that a set is only saved if it passes, and that the
+program writes no other file.
+- Every file has the review mark. It's proved to be in each sheet's markup and at the top of the
+  summary, but the proof stops where a sheet is turned into an SVG file, and doesn't cover the CSV.
+- The roof sheets, their keys and both parts lists have the same count of each part, and the wiring
+  diagram has as many panels. It's proved that the list's counts are the plan's, and that one roof
+  symbol is made for each part. The code that reads the counts back from the files is only tested.
+
 **Only tested**
-- The drawings and the parts list show the same counts. It's proved that one roof symbol is made for
-  each part that the list counts, but writing them to the files is tested, by reading those back.
-- Each panel is given the data sheet's size, and a ridge's ends are worked out correctly.
-- The drawings show the plan correctly, and every file has the review mark.
-- The layout has the most panels that rows across the whole face can hold.
+- The sheets and the summary show the plan correctly: where things are, the measurements, each
+  chain's number, size and voltages, and why panels were left off. all.html has every sheet.
 - Reading the input, and replacing the folder whole or not at all, even in a power cut.
+
+test/audit.py runs the built program on 190 random designs and two very large ones. It works out
+from each design how many panels fit, the best chains and their voltages, and holds the files to
+those. For the design with 1,200 faces, the best chains were worked out by hand.
