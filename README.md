@@ -60,7 +60,7 @@ out.
 
 ## How far you can rely on it
 The proofs are about the plan, given the figures as they were read. They say nothing of a run that
-stops with an internal error, which writes no drawings.
+stops with an internal error.
 
 **Proved, for every plan**
 - Each chain's open-circuit voltage is within the inverter's maximum, and its working voltage is
@@ -92,7 +92,7 @@ its check, but it's proved that these hold if it does.
 - No two panels overlap, and as many are placed as were wired.
 
 The finished files are checked too. It's proved that a set is only saved if it passes, and that the
-program writes no other file.
+program writes files in no other way.
 - Every file has the review mark. It's proved to be in each sheet's markup and at the top of the
   summary, but the proof stops where a sheet is turned into an SVG file, and doesn't cover the CSV.
 - The roof sheets, their keys and both parts lists have the same count of each part, and the wiring

@@ -85,6 +85,7 @@ fn reaches_from(capacities: [Size], limits: Limits) -> List<List<Int>> {
 
   var reaches = List.filled(capacities.size + 1, List.filled(limits.chains + 1, 0))
   for i in reverse 0..capacities.size {
+    // Each reach has a figure for every number of chains.
     invariant every reach in reaches {
       reach.size == limits.chains + 1 and rises_gently(reach, limits.lengths)
     }
@@ -173,6 +174,8 @@ pub fn share_out(capacities: [Size], limits: Limits) -> List<Share> {
     invariant shares.size == i and are_largest(shares, capacities, reaches, goal)
     invariant left.chains == goal.chains - chains_in(shares)
     invariant left.panels == goal.panels - panels_in(shares)
+
+    // This face and the later ones can still wire all that's left.
     invariant can_wire(reaches[i], left)
 
     proof some_share_will_do(reaches[i], capacity, reaches[i + 1], left)
