@@ -101,7 +101,7 @@ test "a folder with other files in it is left alone" with scenarios {
 }
 
 test "a sheet that was kept under another name isn't removed with the set" with scenarios {
-  name = each("roof-1", "roof-01.svg", "roof-0.svg", "roof-1.svg.bak")
+  name = each("roof-1", "roof-01.svg", "roof-0.svg", "roof-1.svg.bak", "roof-2026.svg")
   with_earlier_set(() => {
     sheet = read_file("set/roof-1.svg") else panic("every set has a first roof")
     write_file("set/{name}", sheet)
