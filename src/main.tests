@@ -110,6 +110,41 @@ test "a sheet that was kept under another name isn't removed with the set" with 
   })
 }
 
+type FaceCount = Int where 1 <= it <= 12
+
+fn with_faces(count: FaceCount) -> Text {
+  house_with(List.filled(count, small("South")), watts: 4_100)
+}
+
+fn names_in_set(faces: FaceCount) -> List<Text> {
+  List.filled_by(faces, i => "roof-{i + 1}.svg")
+    + ["wiring.svg", "parts.svg", "parts.csv", "all.html"]
+}
+
+test "a run removes all that the last run wrote, and no copy that someone has made of it" (
+  earlier: FaceCount,
+  later: FaceCount,
+  copied: u8,
+  beyond: u8,
+) with scenarios {
+  with_design(with_faces(earlier), () => {
+    expect run_command("house.json set").exit_code == 0
+    write_file("later.json", with_faces(later))
+    expect run_command("later.json set").exit_code == 0
+    written = names_in_set(later)
+    for name in names_in_set(earlier) {
+      expect (read_file("set/{name}") is not none) == written.has(name)
+    }
+
+    original = written[Int(copied) % written.size]
+    kept = read_file("set/{original}") else panic("the run wrote it")
+    name = "roof-{later + 1 + Int(beyond)}.svg"
+    write_file("set/{name}", kept)
+    expect run_command("house.json set").exit_code == 3
+    expect read_file("set/{name}") == kept
+  })
+}
+
 test "whatever fails, the folder has the old set or the new one" with scenarios {
   with_earlier_set(() => check_all_or_nothing("smaller.json set"))
 }
