@@ -44,5 +44,6 @@
   decimal places, and an inverter has up to 1,000 inputs.
 - If the input is refused or no system is possible, an earlier set in the folder stays as it was.
 - A file counts as part of an earlier set if it has one of the set's names and the review mark, even
-  if someone has edited it. .DS_Store and Thumbs.db are removed with the set.
+  if someone has edited it. A roof sheet also has to have the number in its title that it has in its
+  name. .DS_Store and Thumbs.db are removed with the set.
 - The folder is made if it's missing, but its parent has to exist.

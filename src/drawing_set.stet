@@ -66,10 +66,20 @@ fn render(planned: Plan) -> List<Document> {
   ]
 }
 
+fn roof_number(name: Str) -> u64? {
+  number = try name.trim_prefix("roof-").trim_suffix(".svg").to_u64()
+  if number > 0 and name == "roof-{number}.svg" { number } else { none }
+}
+
 fn is_document_name(name: Str) -> Bool {
-  if name is "wiring.svg" | "parts.svg" | "parts.csv" | "all.html" { return true }
-  number = name.trim_prefix("roof-").trim_suffix(".svg").to_u64() else return false
-  number > 0 and name == "roof-{number}.svg"
+  name is "wiring.svg" | "parts.svg" | "parts.csv" | "all.html" or roof_number(name) is not none
+}
+
+// A copy that's kept as roof-2026.svg has a sheet's name and the mark, but another sheet's title.
+fn is_document(name: Str, contents: [u8]) -> Bool {
+  if not contents.contains(summary.review_mark) { return false }
+  number = roof_number(name) else return is_document_name(name)
+  contents.contains("<title>Roof {number}: ")
 }
 
 // Returns a name in the folder that isn't part of an earlier set.
@@ -82,7 +92,7 @@ fn foreign_entry(folder: Path) -> Text? {
 
     // Another run may have just replaced the set with one that has fewer sheets.
     contents = io.read("{folder}/{entry.name}") catch io.Error { reason: :missing, .. } { continue }
-    if not contents.contains(summary.review_mark) { return entry.name }
+    if not is_document(entry.name, contents) { return entry.name }
   }
 
   none

@@ -5,7 +5,7 @@ import ./samples { SampleFace, house }
 test "every file is marked for review, and is known as part of a set" {
   for document in documents(Plan(house())) {
     expect document.contents.contains("FOR INSTALLER REVIEW")
-    expect is_document_name(document.name)
+    expect is_document(document.name, document.contents)
   }
 }
 

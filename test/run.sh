@@ -16,7 +16,11 @@ grep -q '25 panels in 3 chains' out
 [ "$(echo drawings/*)" = "drawings/all.html drawings/parts.csv drawings/parts.svg drawings/roof-1.svg drawings/roof-2.svg drawings/wiring.svg" ]
 
 # A sheet of an earlier set doesn't outlive it.
-cp drawings/roof-2.svg drawings/roof-3.svg
+face='{"name": "Shed", "eave_mm": 900, "slope_mm": 900, "rafters": {"first_mm": 0, "spacing_mm": 600},'
+edges='"clear_edges_mm": {"eave": 0, "ridge": 0, "left": 0, "right": 0}},'
+sed "s/\"faces\": \[/& $face $edges/" "$house" > larger.json
+expect_exit 0 larger.json drawings
+[ -e drawings/roof-3.svg ]
 expect_exit 0 "$house" drawings/
 [ ! -e drawings/roof-3.svg ]
 
