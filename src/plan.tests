@@ -79,3 +79,17 @@ test "on any roof, every panel is held by two rails and four clamps" (
     }
   }
 }
+
+test "a long row on short rails doesn't end in a stub that no foot holds" {
+  var design = house()
+  design.faces = [Face { ..design.faces[0], eave_mm: 14_800, obstacles: [] }]
+  design.panel = Panel { ..design.panel, length_mm: 1_650, width_mm: 992 }
+  design.mounting.rail_length_mm = 1_200
+  hardware = Plan(design).faces[0].hardware
+  expect hardware.rails.map(rail => rail.width()).filter(length => length <= 500) == []
+  for rail in hardware.rails {
+    expect hardware.feet.any(foot => {
+      rail.left <= foot.x <= rail.right and rail.bottom < foot.y < rail.top
+    })
+  }
+}
