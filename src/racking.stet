@@ -99,6 +99,12 @@ fn stepped(first: Int, last: Int, step: Int) -> List<Int> {
   numbers
 }
 
+// A line that's just too long for one rail has to be cut near its middle, to the next 100 mm. No
+// splice calls for a piece that's shorter than that.
+spec fn is_stub(length: Int, mounting: Mounting) -> Bool {
+  length <= mounting.rail_length_mm / 2 - 100
+}
+
 // Divides a line among as few rails as possible. They're of about the same length, so that a line
 // doesn't end in a stub.
 fn cut_rails(line: Span, mounting: Mounting) -> List<Span> {
@@ -108,6 +114,7 @@ fn cut_rails(line: Span, mounting: Mounting) -> List<Span> {
     and result[result.size - 1].right == line.right
   claim every i in 1..result.size { result[i].left == result[i - 1].right }
   claim every rail in result { 0 < rail.right - rail.left <= mounting.rail_length_mm }
+  claim result.size == 1 or not result.any(rail => is_stub(rail.right - rail.left, mounting))
 
   count = line.width().ceil_div(mounting.rail_length_mm)
   length = min(line.width().ceil_div(count).round_up(100), mounting.rail_length_mm)
@@ -134,6 +141,7 @@ spec fn LaidLine.is_unbroken(self, mounting: Mounting) -> Bool {
 // The rule for a line of rails.
 spec fn LaidLine.stands_on(self, rafters: Rafters, mounting: Mounting) -> Bool {
   @is_unbroken(mounting)
+    and (@rails.size == 1 or not @rails.any(rail => is_stub(rail.right - rail.left, mounting)))
     and @feet.size >= 2
     and every foot in @feet {
       foot.y == @y
