@@ -116,12 +116,35 @@ fn cut_rails(line: Span, mounting: Mounting) -> List<Span> {
   claim every rail in result { 0 < rail.right - rail.left <= mounting.rail_length_mm }
   claim result.size == 1 or not result.any(rail => is_stub(rail.right - rail.left, mounting))
 
-  count = line.width().ceil_div(mounting.rail_length_mm)
-  length = min(line.width().ceil_div(count).round_up(100), mounting.rail_length_mm)
-  List.filled_by(count, i => Span {
-    left: line.left + i * length,
-    right: min(line.left + (i + 1) * length, line.right),
-  })
+  // What's left is shared out anew each time, so that the rounding doesn't add up.
+  var rails = List<Span>(), left = line.left
+  while left < line.right {
+    invariant left <= line.right
+      and left == if rails.is_empty() { line.left } else { rails[rails.size - 1].right }
+    invariant rails.is_empty() or rails[0].left == line.left
+
+    // Neither a cut piece nor what's left of the line is a stub.
+    invariant (rails.size == 1 and left == line.right)
+      or not rails.any(rail => is_stub(rail.right - rail.left, mounting))
+    invariant rails.is_empty() or left == line.right or not is_stub(line.right - left, mounting)
+
+    right = left + first_cut(line.right - left, mounting)
+    rails.push(Span { left, right })
+    left = right
+  }
+
+  rails
+}
+
+// Returns an even share of a length, rounded up to 100 mm, or all of it if one rail will do.
+fn first_cut(length: Int, mounting: Mounting) -> Int {
+  proved require length > 0
+  claim 0 < result <= min(length, mounting.rail_length_mm)
+  claim result == length or not (is_stub(result, mounting) or is_stub(length - result, mounting))
+
+  count = length.ceil_div(mounting.rail_length_mm)
+  if count == 1 { return length }
+  min(length.ceil_div(count).round_up(100), mounting.rail_length_mm)
 }
 
 // The rails and the feet of one line, as they are on the roof. Its center is at `y`.
