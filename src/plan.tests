@@ -80,6 +80,14 @@ test "on any roof, every panel is held by two rails and four clamps" (
   }
 }
 
+fn rails_without_feet(hardware: Hardware) -> List<Rect> {
+  hardware.rails.filter(rail => {
+    not hardware.feet.any(foot => {
+      rail.left <= foot.x <= rail.right and rail.bottom < foot.y < rail.top
+    })
+  })
+}
+
 test "a long row on short rails doesn't end in a stub that no foot holds" {
   var design = house()
   design.faces = [Face { ..design.faces[0], eave_mm: 14_800, obstacles: [] }]
@@ -87,9 +95,12 @@ test "a long row on short rails doesn't end in a stub that no foot holds" {
   design.mounting.rail_length_mm = 1_200
   hardware = Plan(design).faces[0].hardware
   expect hardware.rails.map(rail => rail.width()).filter(length => length <= 500) == []
-  for rail in hardware.rails {
-    expect hardware.feet.any(foot => {
-      rail.left <= foot.x <= rail.right and rail.bottom < foot.y < rail.top
-    })
-  }
+  expect rails_without_feet(hardware) == []
+}
+
+test "a rail that's shorter than the span doesn't hang between two splices" {
+  (length, span) = each((1_000, 1_250), (1_200, 1_830))
+  var design = house()
+  design.mounting = Mounting { ..design.mounting, rail_length_mm: length, max_span_mm: span }
+  for face in Plan(design).faces { expect rails_without_feet(face.hardware) == [] }
 }
