@@ -174,6 +174,17 @@ spec fn LaidLine.stands_on(self, rafters: Rafters, mounting: Mounting) -> Bool {
     and 0 < @feet[0].x - @rails[0].left <= mounting.max_overhang_mm
     and 0 < @rails[@rails.size - 1].right - @feet[@feet.size - 1].x <= mounting.max_overhang_mm
     and every i in 1..@feet.size { 0 < @feet[i].x - @feet[i - 1].x <= mounting.max_span_mm }
+    and every rail in @rails { not @leaves_hanging(rail, rafters) }
+}
+
+// The rail crosses a rafter between the line's outer feet, and yet has no foot of its own.
+spec fn LaidLine.leaves_hanging(self, rail: Rect, rafters: Rafters) -> Bool {
+  require @feet.size > 0
+
+  not @feet.any(foot => rail.left <= foot.x <= rail.right) and any number: Size {
+    x = rafters.first_mm + number * rafters.spacing_mm
+    rail.left <= x <= rail.right and @feet[0].x <= x <= @feet[@feet.size - 1].x
+  }
 }
 
 // It passes under the panel, and comes out on both sides.

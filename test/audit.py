@@ -86,21 +86,25 @@ def check_support(face, mounting, rects):
         y = (bottom + top) // 2
         if lines and lines[-1][0] == y and lines[-1][2] == left:
             lines[-1][2] = right
+            lines[-1][3].append((left, right))
         else:
-            lines.append([y, left, right])
+            lines.append([y, left, right, [(left, right)]])
     assert len(rects["rail"]) - len(lines) == len(rects["splice"])
     assert 2 * len(lines) == len(rects["end_clamp"])
     first, spacing = face["rafters"]["first_mm"], face["rafters"]["spacing_mm"]
-    for y, left, right in lines:
+    for y, left, right, pieces in lines:
         xs = sorted(x for x in feet[y] if left < x < right)
         feet[y] = [x for x in feet[y] if not left < x < right]
         assert len(xs) >= 2 and all(x >= first and (x - first) % spacing == 0 for x in xs)
         assert max(xs[0] - left, right - xs[-1]) <= mounting["max_overhang_mm"]
         assert all(b - a <= mounting["max_span_mm"] for a, b in zip(xs, xs[1:]))
+        for start, end in pieces:
+            crossed = [x for x in range(xs[0], xs[-1] + 1, spacing) if start <= x <= end]
+            assert not crossed or set(crossed) & set(xs), "a rail hangs from its splices"
     assert not any(feet.values()), "a foot has no rail on it"
 
     spans = collections.defaultdict(list)
-    for y, left, right in lines:
+    for y, left, right, _ in lines:
         spans[y].append((left, right))
     for left, bottom, right, top in rects["panel"]:
         quarter = (top - bottom) // 4
