@@ -1,11 +1,9 @@
 # Notes
 
 ## Open questions
-- Does rule 6 ask for a foot under each cut piece of a spliced rail? It's taken to be about the
-  spliced line as a whole, and the parts sheet asks the installer to check the splices. So a piece
-  that's shorter than the span can hang between two splices. With `rail_length_mm` at 1,000, 8 of the
-  example's 94 pieces have no foot. Giving each one a foot would take more holes in the roof, and a
-  refusal of rails that are shorter than the rafters' spacing.
+- Should rails that are too short to reach a rafter be refused? A cut piece that crosses no rafter
+  between its line's outer feet is held by its splices alone, against the letter of rule 6. With
+  500 mm rails and rafters every 600 mm, that's 26 of the example's 176 pieces. With 700 mm, it's none.
 
 ## Rules that must always hold
 1. No panel or rail covers an obstacle or a clear path, or hangs over the edge of my roof.
@@ -32,6 +30,8 @@
 - Each run of panels has two level rails, a quarter of the way in from its top and bottom. A rail is
   lengthened to the next rafter if it would overhang too far or have only one foot.
 - A "rail" in the counts is one cut piece. Offcuts aren't reused.
+- A line is cut into the fewest pieces, of about the same length. Its feet are as far apart as the
+  span allows, except where that would leave a piece without one. A foot at a splice holds both.
 - A panel may touch the boundary of a path or a clearance, and a voltage may equal its limit.
 - The voltages that are shown are rounded to 0.01 V, toward the limit that they have to meet.
 - A slanted edge's length is rounded up to a whole millimeter, so the path along it can be kept a

@@ -73,8 +73,9 @@ stops with an internal error.
 - Every panel has the data sheet's size, and only lies sideways if it's allowed to.
 - Every rail and every foot is part of an unbroken line of rails. Each line has at least two feet,
   all on rafters, within the span and overhang limits, and no rail is longer than those that are
-  sold. This is about a spliced line as a whole: a cut piece that's shorter than the span may have
-  no foot of its own (see [NOTES.md](NOTES.md)).
+  sold.
+- No piece of a spliced line is a stub, 100 mm or more short of half a rail. Each piece has a foot,
+  unless it crosses no rafter between the line's outer feet (see [NOTES.md](NOTES.md)).
 - Every panel lies on two lines. There are enough clamps to hold each panel at four points, and a
   splice for each joint. Where the clamps and splices go is only tested.
 - No other stack of rows fits more panels on a face. That takes the program's own figure for how

@@ -40,22 +40,18 @@ pub fn room_for_rails(clear: Span, rafters: Rafters, mounting: Mounting) -> Span
   }
 }
 
-// One rail, or several that are spliced, and the numbers of the rafters that it stands on.
-data RailLine { span: Span, feet: List<Int> }
+// One rail, or several that are spliced, and the numbers of the rafters under its outer feet.
+data RailLine { span: Span, first: Int, last: Int }
 
 spec fn is_supported(line: RailLine, rafters: Rafters, mounting: Mounting) -> Bool {
-  feet = line.feet
-  feet.size >= 2
-    and every foot in feet { foot >= 0 }
+  0 <= line.first < line.last
+    and rafters.spacing_mm <= mounting.max_span_mm
     and 0
-      < rafters.first_mm + feet[0] * rafters.spacing_mm - line.span.left
+      < rafters.first_mm + line.first * rafters.spacing_mm - line.span.left
       <= mounting.max_overhang_mm
     and 0
-      < line.span.right - (rafters.first_mm + feet[feet.size - 1] * rafters.spacing_mm)
+      < line.span.right - (rafters.first_mm + line.last * rafters.spacing_mm)
       <= mounting.max_overhang_mm
-    and every i in 1..feet.size {
-      0 < (feet[i] - feet[i - 1]) * rafters.spacing_mm <= mounting.max_span_mm
-    }
 }
 
 // A rail that would overhang too far, or stand on one foot, is lengthened to the next rafter.
@@ -79,20 +75,50 @@ fn rail_line(panels: Span, room: Span, rafters: Rafters, mounting: Mounting) -> 
       left: min(panels.left, rafters.x(first)) - end,
       right: max(panels.right, rafters.x(last)) + end,
     },
-    feet: stepped(first, last, mounting.max_span_mm / rafters.spacing_mm),
+    first,
+    last,
   }
 }
 
-// Counts from `first` to `last` in steps of `step`, of which the last may be shorter.
-fn stepped(first: Int, last: Int, step: Int) -> List<Int> {
+// The numbers of the rafters that a rail crosses. There are none if `first` is more than `last`.
+data Crossing { first: Int, last: Int }
+
+fn crossing(rail: Rect, rafters: Rafters) -> Crossing {
+  claim every number: Size {
+    (result.first <= number <= result.last)
+      == (rail.left <= rafters.first_mm + number * rafters.spacing_mm <= rail.right)
+  }
+
+  Crossing { first: rafters.at_or_after(rail.left), last: rafters.at_or_before(rail.right) }
+}
+
+// Counts from `first` to `last` in steps of `step`. A step is cut short if it would pass `last`, or
+// pass over all the rafters that one of the rails crosses.
+fn stepped(first: Int, last: Int, step: Int, rails: [Crossing]) -> List<Int> {
   require first < last, step > 0
   claim result.size >= 2 and result[0] == first and result[result.size - 1] == last
   claim every i in 1..result.size { 0 < result[i] - result[i - 1] <= step }
   claim every number in result { number >= first }
+  claim every rail in rails {
+    if max(first, rail.first) <= min(last, rail.last) {
+      result.any(number => rail.first <= number <= rail.last)
+    }
+  }
 
   var numbers: List<Int> = [first], at = first
   while at < last {
-    at = min(at + step, last)
+    invariant every rail in rails {
+      if max(first, rail.first) <= min(at, rail.last) {
+        numbers.any(number => rail.first <= number <= rail.last)
+      }
+    }
+
+    var next = min(at + step, last)
+    for rail in rails {
+      if at < rail.first <= rail.last { next = min(next, rail.last) }
+    }
+
+    at = next
     numbers.push(at)
   }
 
@@ -174,16 +200,16 @@ spec fn LaidLine.stands_on(self, rafters: Rafters, mounting: Mounting) -> Bool {
     and 0 < @feet[0].x - @rails[0].left <= mounting.max_overhang_mm
     and 0 < @rails[@rails.size - 1].right - @feet[@feet.size - 1].x <= mounting.max_overhang_mm
     and every i in 1..@feet.size { 0 < @feet[i].x - @feet[i - 1].x <= mounting.max_span_mm }
-    and every rail in @rails { not @leaves_hanging(rail, rafters) }
+    and every rail in @rails { not is_left_hanging(rail, @feet, rafters) }
 }
 
-// The rail crosses a rafter between the line's outer feet, and yet has no foot of its own.
-spec fn LaidLine.leaves_hanging(self, rail: Rect, rafters: Rafters) -> Bool {
-  require @feet.size > 0
+// The rail crosses a rafter between the outer feet, and yet has no foot of its own.
+spec fn is_left_hanging(rail: Rect, feet: [Point], rafters: Rafters) -> Bool {
+  require feet.size > 0
 
-  not @feet.any(foot => rail.left <= foot.x <= rail.right) and any number: Size {
+  not feet.any(foot => rail.left <= foot.x <= rail.right) and any number: Size {
     x = rafters.first_mm + number * rafters.spacing_mm
-    rail.left <= x <= rail.right and @feet[0].x <= x <= @feet[@feet.size - 1].x
+    rail.left <= x <= rail.right and feet[0].x <= x <= feet[feet.size - 1].x
   }
 }
 
@@ -228,6 +254,47 @@ pub spec fn Hardware.has_clamps_for(self, panels: Int) -> Bool {
   2 * @mid_clamps.size + @end_clamps.size == 4 * panels
 }
 
+fn feet_under(
+  line: RailLine,
+  rails: [Rect],
+  y: Int,
+  rafters: Rafters,
+  mounting: Mounting,
+) -> List<Point> {
+  proved require is_supported(line, rafters, mounting)
+  claim result.size >= 2
+    and result[0].x == rafters.x(line.first)
+    and result[result.size - 1].x == rafters.x(line.last)
+  claim every foot in result {
+    foot.y == y
+      and foot.x >= rafters.first_mm
+      and (foot.x - rafters.first_mm) % rafters.spacing_mm == 0
+  }
+
+  claim every i in 1..result.size { 0 < result[i].x - result[i - 1].x <= mounting.max_span_mm }
+  claim every rail in rails { not is_left_hanging(rail, result, rafters) }
+
+  step = mounting.max_span_mm / rafters.spacing_mm
+  crossings = rails.map(rail => crossing(rail, rafters))
+  numbers = stepped(line.first, line.last, step, crossings)
+  feet = numbers.map(rafter => Point { x: rafters.x(rafter), y })
+  prove every i, rail in rails {
+    every number in line.first..=line.last {
+      if rail.left <= rafters.first_mm + number * rafters.spacing_mm <= rail.right {
+        feet.any(foot => rail.left <= foot.x <= rail.right)
+      }
+    }
+  } by {
+    prove crossings[i].first <= number <= crossings[i].last
+    prove numbers.any(each => crossings[i].first <= each <= crossings[i].last)
+    prove every j, each in numbers {
+      if crossings[i].first <= each <= crossings[i].last { rail.left <= feet[j].x <= rail.right }
+    }
+  }
+
+  feet
+}
+
 fn Hardware.lay(edit self, line: RailLine, y: Int, rafters: Rafters, mounting: Mounting) {
   proved require is_supported(line, rafters, mounting) and @stands_on(rafters, mounting)
   claim @stands_on(rafters, mounting)
@@ -245,7 +312,7 @@ fn Hardware.lay(edit self, line: RailLine, y: Int, rafters: Rafters, mounting: M
   bottom = y - rail_width / 2
   rails = cut_rails(line.span, mounting)
     .map(rail => Rect { left: rail.left, bottom, right: rail.right, top: bottom + rail_width })
-  feet = line.feet.map(rafter => Point { x: rafters.x(rafter), y })
+  feet = feet_under(line, rails, y, rafters, mounting)
   prove LaidLine { y, rails, feet }.stands_on(rafters, mounting)
   @lines = proof_only(@lines + [LaidLine { y, rails, feet }])
   @splices.append(rails[1..].map(rail => Point { x: rail.left, y }))

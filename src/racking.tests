@@ -43,6 +43,12 @@ test "a rail that would overhang too far is lengthened to the next rafter" {
   expect hardware.mid_clamps == []
 }
 
+test "a step between feet is only cut short for a rail that it would pass over" {
+  rails = [(0, 1), (2, 3), (4, 5), (6, 5), (6, 9)].map(((first, last)) => Crossing { first, last })
+  expect stepped(0, 9, 2, rails) == [0, 2, 4, 6, 8, 9]
+  expect stepped(0, 9, 4, rails) == [0, 3, 5, 9]
+}
+
 test "panels anywhere in the room get a supported line that stays in it" (
   left: Across,
   width: Across,
