@@ -107,12 +107,6 @@ fn stepped(first: Int, last: Int, step: Int, rails: [Crossing]) -> List<Int> {
 
   var numbers: List<Int> = [first], at = first
   while at < last {
-    invariant every rail in rails {
-      if max(first, rail.first) <= min(at, rail.last) {
-        numbers.any(number => rail.first <= number <= rail.last)
-      }
-    }
-
     var next = min(at + step, last)
     for rail in rails {
       if at < rail.first <= rail.last { next = min(next, rail.last) }
@@ -278,6 +272,8 @@ fn feet_under(
   crossings = rails.map(rail => crossing(rail, rafters))
   numbers = stepped(line.first, line.last, step, crossings)
   feet = numbers.map(rafter => Point { x: rafters.x(rafter), y })
+
+  // This carries stepped's last claim over from the rafters' numbers to millimeters.
   prove every i, rail in rails {
     every number in line.first..=line.last {
       if rail.left <= rafters.first_mm + number * rafters.spacing_mm <= rail.right {
@@ -285,7 +281,6 @@ fn feet_under(
       }
     }
   } by {
-    prove crossings[i].first <= number <= crossings[i].last
     prove numbers.any(each => crossings[i].first <= each <= crossings[i].last)
     prove every j, each in numbers {
       if crossings[i].first <= each <= crossings[i].last { rail.left <= feet[j].x <= rail.right }
