@@ -1,6 +1,17 @@
 # Notes
 
 ## Open questions
+- Should a temperature coefficient that's close to 0 be refused? Any below 0 is accepted. Give the
+  example one input, and write its coefficients as fractions (-0.0027 and -0.0035), and it gets a
+  chain of 16 that's shown as 595.90 V. It would really reach 664 V, on a 600 V inverter. Refusing
+  any above -0.05 would catch that, though not a figure in V/°C.
+- Should a set that someone has edited be refused? Prices that were typed into parts.csv are lost on
+  the next run, with no warning, and so is a file that's put in the folder while a run is writing.
+  Telling an edit would take a checksum in each file, and would refuse one that was only saved again.
+- May a row change height where a path or an obstacle splits it? It can't now, so a face whose two
+  halves each have room for 3 panels, at different heights, can be said to have room for just 4, and
+  be refused as too small for a chain of 5. Laying out each half by itself would fit more, in rows
+  that don't line up.
 - Should rails that are too short to reach a rafter be refused? A cut piece that crosses no rafter
   between its line's outer feet is held by its splices alone, against the letter of rule 6. With
   500 mm rails and rafters every 600 mm, that's 26 of the example's 176 pieces. With 700 mm, it's none.
@@ -46,4 +57,5 @@
 - A file counts as part of an earlier set if it has one of the set's names and the review mark, even
   if someone has edited it. A roof sheet also has to have the number in its title that it has in its
   name. .DS_Store and Thumbs.db are removed with the set.
-- The folder is made if it's missing, but its parent has to exist.
+- The folder is made if it's missing, but its parent has to exist. It can't be a link, or the folder
+  that the command is run in.

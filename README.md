@@ -17,8 +17,10 @@ That prints a summary (25 panels in 3 chains), and writes these to the folder `d
 | parts.svg, parts.csv | the parts list, as a sheet and for a spreadsheet |
 | all.html | every sheet in one file, to send or to print from a browser |
 
-Running it again replaces the whole set. It refuses a folder that has anything else in it. It exits
-with 1 if no system is possible, 2 for a mistake in the input, and 3 if it can't write the folder.
+Running it again replaces the whole set, **along with any edits to its files,** so copy parts.csv
+elsewhere before you add prices. It refuses a folder that has anything else in it when the run
+starts writing. It exits with 1 if no system is possible, 2 for a mistake in the input, and 3 if it
+can't write the folder.
 
 ## Describing your house
 Copy [examples/house.json](examples/house.json), and put in your own figures. Distances are whole
@@ -39,7 +41,7 @@ out.
 | **panel** | |
 | `model`, `length_mm`, `width_mm`, `watts` | from the data sheet |
 | `voc`, `vmp`, `isc` | open-circuit volts, maximum-power volts and short-circuit amps, at STC |
-| `voc_percent_per_c`, `vmp_percent_per_c` | temperature coefficients in %/°C, which are negative. If there's none for Vmp, the one for Pmax is the usual stand-in |
+| `voc_percent_per_c`, `vmp_percent_per_c` | temperature coefficients in %/°C, such as -0.27. A fraction (-0.0027) or a figure in V/°C isn't caught, and can give a chain that's over the limit. If there's none for Vmp, the one for Pmax is the usual stand-in |
 | `allows_landscape` | optional. Make it `false` if the panel can't be clamped on its short sides |
 | **inverter** | |
 | `model`, `max_volts` | its name, and its maximum DC voltage |
@@ -77,9 +79,11 @@ stops with an internal error.
 - No piece of a spliced line is a stub, 100 mm or more short of half a rail. Each piece has a foot,
   unless it crosses no rafter between the line's outer feet (see [NOTES.md](NOTES.md)).
 - Every panel lies on two lines. There are enough clamps to hold each panel at four points, and a
-  splice for each joint. Where the clamps and splices go is only tested.
+  splice for each joint. Where the lines cross a panel, and where the clamps and splices go, is only
+  tested.
 - No other stack of rows fits more panels on a face. That takes the program's own figure for how
-  many fit in one row at a given height, which is only tested.
+  many fit in one row at a given height, which is only tested. A row keeps its height across the
+  whole face, so an installer who staggers panels around a path or a vent may fit more.
 - Given how many fit on each face, no other choice of chains wires more panels. No choice that wires
   as many puts more on a face without taking some from a face listed before it. Each face's panels
   are in the fewest chains that can hold them, and those differ by one panel at most. The search
@@ -103,7 +107,8 @@ program writes files in no other way.
 **Only tested**
 - The sheets and the summary show the plan correctly: where things are, the measurements, each
   chain's number, size and voltages, and why panels were left off. all.html has every sheet.
-- Reading the input, and replacing the folder whole or not at all, even in a power cut.
+- Reading the input, telling an earlier set from your own files, and replacing the folder whole or
+  not at all, even in a power cut.
 
 test/audit.py runs the built program on 190 random designs and two very large ones. It works out
 from each design how many panels fit, the best chains and their voltages, and holds the files to
