@@ -350,3 +350,51 @@ test "scarce inputs go to the earlier faces if that wires as many" with scenario
 
     """)
 }
+
+// The run prints nothing but this complaint, and leaves the example's set as it was.
+fn expect_refusal(given: Str, complaint: Str) {
+  with_earlier_set(() => {
+    earlier = names_in_set(2).map(name => read_file("set/{name}"))
+    write_file("bad.json", given)
+    expect run_command("bad.json set")
+      == CommandResult { exit_code: 2, stderr: "solarset: bad.json: {complaint}\n" }
+    expect names_in_set(2).map(name => read_file("set/{name}")) == earlier
+  })
+}
+
+fn with_coefficients(voc: Str, vmp: Str) -> Text {
+  house_json.replace(`"inputs": 4`, `"inputs": 1`).replace("-0.27", voc).replace("-0.35", vmp)
+}
+
+test "a coefficient that's a fraction, or in volts per degree, is refused" with scenarios {
+  (voc, vmp, place) = each(
+    ("-0.0027", "-0.0035", "voc_percent_per_c: line 12"),
+    ("-0.10", "-0.11", "voc_percent_per_c: line 12"),
+    ("-0.1", "-0.35", "voc_percent_per_c: line 12"),
+    ("-0.27", "-0.1499", "vmp_percent_per_c: line 13"),
+  )
+
+  expect_refusal(
+    with_coefficients(voc, vmp),
+    "panel.{place}: must be from -1 to -0.15, in percent per degree, such as -0.27",
+  )
+}
+
+test "coefficients at the end of their range get a set" with scenarios {
+  expect_summary(with_coefficients("-0.15", "-0.15"), """
+    FOR INSTALLER REVIEW - NOT FOR CONSTRUCTION
+    14 Alder Lane: 15 panels in 1 chain, 6,075 W
+
+    South: 15 panels in portrait rows
+      Panels that fit in each row layout: portrait 15, landscape 19, mixed 19.
+      4 panels left off, as the inverter has no free input.
+      Chain 1: 15 panels, from 436.41 V hot to 594.00 V cold.
+
+    West hip: 0 panels
+      Panels that fit in each row layout: portrait 6, landscape 4, mixed 6.
+      6 panels left off, as the inverter has no free input.
+
+    Wrote roof-1.svg, roof-2.svg, wiring.svg, parts.svg, parts.csv, all.html.
+
+    """)
+}
