@@ -35,3 +35,34 @@ test "rafters that the rails can't span are refused" {
   expect complaint("1250", "599") == "faces[0]: its rafters are too far apart for max_span_mm"
   expect complaint("1250", "600") == "accepted"
 }
+
+const coefficient_rule = "must be from -1 to -0.15, in percent per degree, such as -0.27"
+
+// Each coefficient's place in the example, and its figure there.
+const coefficients = [
+  ("panel.voc_percent_per_c: line 12", "-0.27"),
+  ("panel.vmp_percent_per_c: line 13", "-0.35"),
+]
+
+type TenThousandths = Int where -20_000 <= it <= 10_000
+type Percent = Decimal(4)
+type Fraction = Decimal(6)
+
+test "a coefficient is read just if it's in range, and never as a fraction" (
+  drawn: TenThousandths,
+) {
+  for (place, figure) in coefficients {
+    is_in_range = -10_000 <= drawn <= -1_500
+    expect complaint(figure, "{Percent.units(drawn)}")
+      == if is_in_range { "accepted" } else { "{place}: {coefficient_rule}" }
+
+    as_fraction = complaint(figure, "{Fraction.units(drawn)}")
+    expect as_fraction.starts_with(place) and as_fraction.ends_with(coefficient_rule)
+  }
+}
+
+test "both ends of a coefficient's range are included" {
+  (place, figure) = each(coefficients)
+  expect complaint(figure, each("-1", "-0.15")) == "accepted"
+  expect complaint(figure, each("-1.0001", "-0.1499")) == "{place}: {coefficient_rule}"
+}

@@ -58,6 +58,10 @@ pub type Plan { pub readonly design: Design, pub readonly faces: List<FacePlan> 
   claim @design.panel.isc <= @design.inverter.max_isc
   claim inputs_count_on(@faces)
 
+  // The voltages come from figures that a panel could have, in percent per degree.
+  claim -1 <= @design.panel.voc_percent_per_c <= -0.15
+    and -1 <= @design.panel.vmp_percent_per_c <= -0.15
+
 spec fn inputs_count_on(faces: [FacePlan]) -> Bool {
   every i, each in faces {
     each.first_input == 1 + faces[..i].sum(earlier => earlier.chains.size)
