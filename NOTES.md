@@ -1,10 +1,6 @@
 # Notes
 
 ## Open questions
-- Should a temperature coefficient that's close to 0 be refused? Any below 0 is accepted. Give the
-  example one input, and write its coefficients as fractions (-0.0027 and -0.0035), and it gets a
-  chain of 16 that's shown as 595.90 V. It would really reach 664 V, on a 600 V inverter. Refusing
-  any above -0.05 would catch that, though not a figure in V/°C.
 - Should a set that someone has edited be refused? Prices that were typed into parts.csv are lost on
   the next run, with no warning, and so is a file that's put in the folder while a run is writing.
   Telling an edit would take a checksum in each file, and would refuse one that was only saved again.
@@ -27,6 +23,7 @@
 8. No other choice of chains wires more panels.
 9. No choice that wires as many puts more on a face without taking some from a face that I listed
    before it.
+10. No set is written from a temperature coefficient outside -1 to -0.15.
 
 ## Other rules that a user would notice
 - The set has one inverter, with one chain on each input. Panels that it can't take are left off,

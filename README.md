@@ -41,7 +41,7 @@ out.
 | **panel** | |
 | `model`, `length_mm`, `width_mm`, `watts` | from the data sheet |
 | `voc`, `vmp`, `isc` | open-circuit volts, maximum-power volts and short-circuit amps, at STC |
-| `voc_percent_per_c`, `vmp_percent_per_c` | temperature coefficients in %/°C, such as -0.27. A fraction (-0.0027) or a figure in V/°C isn't caught, and can give a chain that's over the limit. If there's none for Vmp, the one for Pmax is the usual stand-in |
+| `voc_percent_per_c`, `vmp_percent_per_c` | temperature coefficients in %/°C, such as -0.27. Each has to be from -1 to -0.15, so a fraction (-0.0027) is refused. A figure in V/°C that happens to fall in that range isn't caught, and can give a chain that's over the limit. If there's none for Vmp, the one for Pmax is the usual stand-in |
 | `allows_landscape` | optional. Make it `false` if the panel can't be clamped on its short sides |
 | **inverter** | |
 | `model`, `max_volts` | its name, and its maximum DC voltage |
@@ -68,6 +68,7 @@ stops with an internal error.
 - Each chain's open-circuit voltage is within the inverter's maximum, and its working voltage is
   within the tracking range, at both temperature extremes and between them. That takes voltage to
   change in a straight line with temperature, as data sheets do.
+- Both temperature coefficients are from -1 to -0.15.
 - The voltages that are worked out for an installer to read are those ones, rounded to 0.01 V. They
   meet the limits just when the exact ones do.
 - Every panel belongs to exactly one chain, and every chain has an input of the inverter to itself.

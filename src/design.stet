@@ -29,6 +29,12 @@ fn decode(source: Str) -> Design {
   json.decode_strict<Design>(source) catch e {
     var message = "{e.reason}"
 
+    // A fraction such as -0.00275 is refused for its digits, before its range is looked at.
+    is_coefficient = e.path is "panel.voc_percent_per_c" | "panel.vmp_percent_per_c"
+    if is_coefficient and e.cause is :invalid and not e.has_own_message() {
+      message.add(", and {equipment.coefficient_rule}")
+    }
+
     // Some of the reader's reasons give the line themselves.
     if e.offset is some(at) and not message.contains("line ") {
       message = "line {scan.position(source, at).line}: {message}"

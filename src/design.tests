@@ -15,8 +15,7 @@ test "the example is read exactly" {
 test "a mistake is reported with its line and its field" {
   expect complaint(`"obstacles"`, `"obstacle"`)
     == "faces[0].obstacle: line 39: obstacle isn't allowed here. Did you mean obstacles?"
-  expect complaint("-0.27", "0.27")
-    == "panel.voc_percent_per_c: line 12: must be below 0 and at least -1, such as -0.27"
+  expect complaint("-0.27", "0.27") == "panel.voc_percent_per_c: line 12: {coefficient_rule}"
   expect complaint("1722", "68") == "panel.length_mm: line 6: must be 100 to 5000"
   expect complaint("1722", "1722.5") == "panel.length_mm: line 6: must be a whole number"
   expect complaint("31.2", "41.2") == "panel: line 4: vmp must be less than voc"
@@ -65,4 +64,11 @@ test "both ends of a coefficient's range are included" {
   (place, figure) = each(coefficients)
   expect complaint(figure, each("-1", "-0.15")) == "accepted"
   expect complaint(figure, each("-1.0001", "-0.1499")) == "{place}: {coefficient_rule}"
+}
+
+test "a coefficient that has too many digits is still told its range and its unit" {
+  (place, figure) = each(coefficients)
+  expect complaint(figure, each("-0.00275", "-0.27501"))
+    == "{place}: must have at most 4 digits after the point, and {coefficient_rule}"
+  expect complaint(figure, "-1e30") == "{place}: is out of range, and {coefficient_rule}"
 }

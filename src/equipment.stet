@@ -5,9 +5,15 @@ import ./units { Amps, Length, Margin, Name, Volts, Watts }
 // The lower bound catches a size in inches.
 pub type PanelSide = Int where 100 <= it <= 5_000
 
-// Voltage falls as a panel warms. A missing minus sign would hide the peak on a cold morning.
+// Voltage falls as a panel warms. A missing minus sign would hide the peak on a cold morning, and
+// so would a fraction or a figure in volts per degree.
 pub type Percent = Decimal(4)
-pub type Coefficient = Percent where -1 <= it < 0, "must be below 0 and at least -1, such as -0.27"
+
+pub type Coefficient = Percent
+  where -1 <= it <= -0.15, "must be from -1 to -0.15, in percent per degree, such as -0.27"
+
+// The same words, for a figure that can't be read as a Percent. A `where` can't name a constant.
+pub const coefficient_rule = "must be from -1 to -0.15, in percent per degree, such as -0.27"
 
 // The electrical figures are for standard test conditions, at 25 °C.
 pub data Panel {
