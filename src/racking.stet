@@ -194,7 +194,7 @@ spec fn LaidLine.stands_on(self, rafters: Rafters, mounting: Mounting) -> Bool {
     and 0 < @feet[0].x - @rails[0].left <= mounting.max_overhang_mm
     and 0 < @rails[@rails.size - 1].right - @feet[@feet.size - 1].x <= mounting.max_overhang_mm
     and every i in 1..@feet.size { 0 < @feet[i].x - @feet[i - 1].x <= mounting.max_span_mm }
-    and every rail in @rails { not is_left_hanging(rail, @feet, rafters) }
+    and every rail in @rails { @feet.any(foot => rail.left <= foot.x <= rail.right) }
 }
 
 // The rail crosses a rafter between the outer feet, and yet has no foot of its own.

@@ -19,6 +19,7 @@ from fractions import Fraction
 HOUSE = os.path.join(os.path.dirname(__file__), "..", "examples", "house.json")
 ITEMS = {"panel": "Panels", "rail": "Rails", "mid_clamp": "Mid clamps",
          "end_clamp": "End clamps", "foot": "Feet", "splice": "Splices"}
+refused = []
 
 
 def house():
@@ -77,7 +78,10 @@ def check_clear(face, areas):
 
 
 def check_support(face, mounting, rects):
-    """Joins spliced rails into lines, and checks the feet under each and the panels on top."""
+    """Joins spliced rails into lines, and checks the feet under each and the panels on top.
+
+    Returns each line's ends, and the rafters from its first foot to its last.
+    """
     feet, lines = collections.defaultdict(list), []
     for left, bottom, right, top in rects["foot"]:
         feet[(bottom + top) // 2].append((left + right) // 2)
@@ -92,6 +96,7 @@ def check_support(face, mounting, rects):
     assert len(rects["rail"]) - len(lines) == len(rects["splice"])
     assert 2 * len(lines) == len(rects["end_clamp"])
     first, spacing = face["rafters"]["first_mm"], face["rafters"]["spacing_mm"]
+    crossings = []
     for y, left, right, pieces in lines:
         xs = sorted(x for x in feet[y] if left < x < right)
         feet[y] = [x for x in feet[y] if not left < x < right]
@@ -99,8 +104,8 @@ def check_support(face, mounting, rects):
         assert max(xs[0] - left, right - xs[-1]) <= mounting["max_overhang_mm"]
         assert all(b - a <= mounting["max_span_mm"] for a, b in zip(xs, xs[1:]))
         for start, end in pieces:
-            crossed = [x for x in range(xs[0], xs[-1] + 1, spacing) if start <= x <= end]
-            assert not crossed or set(crossed) & set(xs), "a rail hangs from its splices"
+            assert any(start <= x <= end for x in xs), "a rail has no foot"
+        crossings.append((left, right, range(xs[0], xs[-1] + 1, spacing)))
     assert not any(feet.values()), "a foot has no rail on it"
 
     spans = collections.defaultdict(list)
@@ -110,6 +115,26 @@ def check_support(face, mounting, rects):
         quarter = (top - bottom) // 4
         for y in (bottom + quarter, top - quarter):
             assert sum(start < left and right < end for start, end in spans[y]) == 1
+    return crossings
+
+
+def would_lack_a_foot(design, number):
+    """Cuts the lines on a roof sheet from the design's rails, and looks for a rafter under each."""
+    stock = design["mounting"]["rail_length_mm"]
+    rects, _ = read_sheet(f"roof-{number + 1}.svg")
+    uncut = with_longest_rails(design)["mounting"]
+    for left, right, rafters in check_support(design["faces"][number], uncut, rects):
+        while left < right:
+            share = Fraction(right - left, math.ceil((right - left) / stock))
+            end = min(left + 100 * math.ceil(share / 100), left + stock, right)
+            if not any(left <= x <= end for x in rafters):
+                return True
+            left = end
+    return False
+
+
+def with_longest_rails(design):
+    return {**design, "mounting": {**design["mounting"], "rail_length_mm": 100_000}}
 
 
 def check_measurements(panels, gap, texts):
@@ -303,6 +328,7 @@ def audit(design, best=None):
     """Returns the number of panels, which is 0 if the program finds no system.
 
     `best` gives the sizes of each face's chains, where there are too many choices to try.
+    A design that's refused for its rails is added to `refused`, and audited with longer ones.
     """
     with open("design.json", "w") as file:
         json.dump(design, file)
@@ -314,6 +340,14 @@ def audit(design, best=None):
     if not any(best):
         assert run.returncode == 1 and b"no system is possible" in run.stderr, run.stderr
         return 0
+    if run.returncode == 2:
+        assert design != with_longest_rails(design) and run.stdout == b"", run.stderr
+        count = audit(with_longest_rails(design), best)
+        at_fault = [i for i in range(len(best)) if would_lack_a_foot(design, i)]
+        assert at_fault, "every rail would have had a foot"
+        assert re.search(rf"faces\[{at_fault[0]}\]: .* rail_length_mm is too short", run.stderr.decode())
+        refused.append(design)
+        return count
     assert run.returncode == 0, run.stderr
 
     summary = run.stdout.decode()
@@ -411,6 +445,13 @@ def odd_design(between):
     return design
 
 
+def short_rail_design(between):
+    """Rails about as long as the rafters' spacing or the overhang, so that some can't have a foot."""
+    design = random_design(between)
+    design["mounting"]["rail_length_mm"] = between(500, 1100)
+    return design
+
+
 def largest_design(between):
     """The longest face with the most inputs, and 200 obstacles."""
     design = house()
@@ -439,3 +480,7 @@ assert sum(count > 0 for count in counts) > 100, "too few designs were planned t
 assert sum(audit(odd_design(between)) > 0 for _ in range(40)) > 25
 assert audit(largest_design(between)) > 3000
 assert audit(many_faces_design(), [[10]] * 600 + [[11, 10]] * 142 + [[9, 9]] + [[]] * 457) == 9000
+
+refused.clear()
+possible = sum(audit(short_rail_design(between)) > 0 for _ in range(60))
+assert 15 < len(refused) < possible - 15, "too few designs were on each side to show much"
