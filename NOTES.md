@@ -8,9 +8,6 @@
   halves each have room for 3 panels, at different heights, can be said to have room for just 4, and
   be refused as too small for a chain of 5. Laying out each half by itself would fit more, in rows
   that don't line up.
-- Should rails that are too short to reach a rafter be refused? A cut piece that crosses no rafter
-  between its line's outer feet is held by its splices alone, against the letter of rule 6. With
-  500 mm rails and rafters every 600 mm, that's 26 of the example's 176 pieces. With 700 mm, it's none.
 
 ## Rules that must always hold
 1. No panel or rail covers an obstacle or a clear path, or hangs over the edge of my roof.
@@ -18,7 +15,8 @@
 3. Every panel belongs to exactly one chain.
 4. Every chain's voltage stays within my inverter's limits, on the coldest day and the hottest.
 5. The drawings and the parts list show the same numbers of panels, rails and clamps.
-6. Every rail stands on rafters, within the span and overhang that its maker allows.
+6. Every rail stands on rafters, within the span and overhang that its maker allows. In every set
+   that's written, each cut piece has a foot on a rafter.
 7. Everything that I take to an installer is marked for their review.
 8. No other choice of chains wires more panels.
 9. No choice that wires as many puts more on a face without taking some from a face that I listed
@@ -40,6 +38,8 @@
 - A "rail" in the counts is one cut piece. Offcuts aren't reused.
 - A line is cut into the fewest pieces, of about the same length. Its feet are as far apart as the
   span allows, except where that would leave a piece without one. A foot at a splice holds both.
+- A piece with no rafter to stand on has the design refused. Panels aren't moved or left off, and
+  cuts aren't moved, to avoid that. Where no system is possible, that's what is said instead.
 - A panel may touch the boundary of a path or a clearance, and a voltage may equal its limit.
 - The voltages that are shown are rounded to 0.01 V, toward the limit that they have to meet.
 - A slanted edge's length is rounded up to a whole millimeter, so the path along it can be kept a

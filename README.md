@@ -49,7 +49,7 @@ out.
 | `inputs`, `max_isc` | the number of MPPT inputs, and the short-circuit amps that each can take |
 | `max_panel_watts` | the most DC power that may be connected |
 | **mounting** | |
-| `rail_length_mm` | the length that rails are sold in |
+| `rail_length_mm` | the length that rails are sold in. If that's so short that a cut piece would have no foot on a rafter, the design is refused with exit code 2, and the message names the first such face |
 | `rail_end_mm` | how far a rail has to reach past its last panel and its last foot |
 | `max_span_mm`, `max_overhang_mm` | the most rail between two feet, and beyond the last one |
 | `panel_gap_mm`, `row_gap_mm` | the gaps between panels in a row, and between rows |
@@ -77,8 +77,7 @@ stops with an internal error.
 - Every rail and every foot is part of an unbroken line of rails. Each line has at least two feet,
   all on rafters, within the span and overhang limits, and no rail is longer than those that are
   sold.
-- No piece of a spliced line is a stub, 100 mm or more short of half a rail. Each piece has a foot,
-  unless it crosses no rafter between the line's outer feet (see [NOTES.md](NOTES.md)).
+- No piece of a spliced line is a stub, 100 mm or more short of half a rail.
 - Every panel lies on two lines. There are enough clamps to hold each panel at four points, and a
   splice for each joint. Where the lines cross a panel, and where the clamps and splices go, is only
   tested.
@@ -97,6 +96,11 @@ its check, but it's proved that these hold if it does.
 - No panel or rail covers an obstacle, its clearance or a clear path, or goes over an edge.
 - No two panels overlap, and as many are placed as were wired.
 
+So are the feet. It's proved that each cut piece of rail in a plan has a foot on a rafter, as the
+design is refused otherwise. It's also proved that a line only fails that check if one of its pieces
+crosses no rafter between its outer feet, and that no face is refused if half a rail is at least
+100 mm longer than both its rafters' spacing and the overhang.
+
 The finished files are checked too. It's proved that a set is only saved if it passes, and that the
 program writes files in no other way.
 - Every file has the review mark. It's proved to be in each sheet's markup and at the top of the
@@ -108,9 +112,11 @@ program writes files in no other way.
 **Only tested**
 - The sheets and the summary show the plan correctly: where things are, the measurements, each
   chain's number, size and voltages, and why panels were left off. all.html has every sheet.
+- A design is only refused for its rails if a line under its panels fails the check, and so never in
+  place of "no system is possible". The message names the first face with such a line.
 - Reading the input, telling an earlier set from your own files, and replacing the folder whole or
   not at all, even in a power cut.
 
-test/audit.py runs the built program on 190 random designs and two very large ones. It works out
+test/audit.py runs the built program on 250 random designs and two very large ones. It works out
 from each design how many panels fit, the best chains and their voltages, and holds the files to
 those. For the design with 1,200 faces, the best chains were worked out by hand.

@@ -27,7 +27,12 @@ fn main() -> u8 {
   options = cli.read<Options>("solarset") catch e { return cli.report(e) }
   source = io.read_text(options.design.path()) catch e { return report(2, e.unquoted()) }
   given = design.parse(source) catch e { return report(2, "{options.design.text()}: {e.message}") }
-  planned = Plan(given) catch e { return report(1, "no system is possible: {e.reason()}") }
+  planned = Plan(given) catch e {
+    return match e {
+      plan.NoPlan(why) => report(1, "no system is possible: {why.reason()}")
+      plan.ShortRails(short) => report(2, "{options.design.text()}: {short.message(given)}")
+    }
+  }
 
   folder = options.folder.text()
   documents = drawing_set.documents(planned)

@@ -100,6 +100,14 @@ pub fn NoPlan.reason(self) -> Text {
   }
 }
 
+// A system is possible, but one of its rails would have no foot. `face` is the first with such a
+// rail.
+pub data ShortRails { face: Size }
+
+pub fn ShortRails.message(self, design: Design) -> Text {
+  "faces[{@face}]: {design.faces[@face].name} would have a rail with no foot, as rail_length_mm is too short for its rafters and overhang"
+}
+
 fn best_capacity(tried: [Layout]) -> Size { tried.map(each => each.capacity()).max() else 0 }
 
 fn inverter_limits(design: Design) -> Limits {
@@ -165,11 +173,24 @@ fn plan_face(
 ) -> FacePlan {
   proved require wiring.can_split(share, lengths)
   proved require every each in tried { each.is_for(design.panel) }
-  claim every area in result.panels { design.panel.fills(area) }
-  claim result.is_mounted(design.mounting)
-  claim result.face == face and result.tried == tried and result.first_input == first_input
-  claim result.panels.size == share.panels and result.chains.size == share.chains
-  claim every chain in result.chains { lengths.shortest <= chain.size <= lengths.longest }
+  claim if succeeds {
+    every area in result.panels { design.panel.fills(area) }
+  }
+
+  claim if succeeds { result.is_mounted(design.mounting) }
+  claim if succeeds {
+    result.face == face and result.tried == tried and result.first_input == first_input
+  }
+
+  claim if succeeds {
+    result.panels.size == share.panels and result.chains.size == share.chains
+  }
+
+  claim if succeeds {
+    every chain in result.chains { lengths.shortest <= chain.size <= lengths.longest }
+  }
+
+  claim if fails { racking.may_miss_rafters(face.rafters, design.mounting) }
 
   chosen = tried.first_where(each => each.capacity() >= share.panels)
     else panic("a share is no more than the best layout holds")
@@ -246,8 +267,14 @@ pub fn Plan.new(design: Design) -> Plan {
     }
   }
 
-  // A design is only refused if no face has room for a chain that the inverter can take.
-  claim if fails {
+  // Rails are only refused for a face where they're short beside its rafters or the overhang.
+  claim if fails ShortRails { face } {
+    face < design.faces.size
+      and racking.may_miss_rafters(design.faces[face].rafters, design.mounting)
+  }
+
+  // Otherwise a design is only refused if no face has room for a chain that the inverter can take.
+  claim if fails and not fails ShortRails { .. } {
     every face in design.faces {
       every rows: [layout.Row] {
         every size: Size { not is_a_system(design, face, rows, size) }
@@ -276,7 +303,10 @@ pub fn Plan.new(design: Design) -> Plan {
     shortfall = wiring.shortfall(capacities[i], share, chains_in_all, limits)
     faces.push(
       plan_face(design, design.faces[i], tried[i], share, limits.lengths, first_input, shortfall)
-    )
+    ) catch racking.NoFoot {} {
+      fail ShortRails { face: i }
+    }
+
     first_input += share.chains
   }
 

@@ -4,7 +4,7 @@ import ./samples { SampleFace, bare_face, house }
 fn with_inverter(inverter: Inverter) -> Design { Design { ..house(), inverter } }
 
 fn refusal(design: Design) -> Text {
-  _ = Plan(design) catch e { return e.reason() }
+  _ = Plan(design) catch NoPlan(e) { return e.reason() }
   "planned"
 }
 
@@ -53,7 +53,7 @@ test "on any roof, every panel is held by two rails and four clamps" (
   var design = Design { ..house(), faces: faces.map(sample => sample.face()) }
   design.panel = Panel { ..design.panel, length_mm: 1_800 - shorter, width_mm: 900 - shorter / 2 }
   design.mounting.panel_gap_mm = gap
-  planned = Plan(design) catch e {
+  planned = Plan(design) catch NoPlan(e) {
     expect e is :too_little_room(most, 5) and most < 5
     return
   }

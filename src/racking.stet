@@ -54,6 +54,16 @@ spec fn is_supported(line: RailLine, rafters: Rafters, mounting: Mounting) -> Bo
       <= mounting.max_overhang_mm
 }
 
+// Whether the rafter with this number is from `left` to `right`, both included.
+spec fn is_between(number: Int, left: Int, right: Int, rafters: Rafters) -> Bool {
+  left <= rafters.first_mm + number * rafters.spacing_mm <= right
+}
+
+// Whether that stretch of the line has a rafter that could take a foot.
+spec fn RailLine.has_rafter(self, left: Int, right: Int, rafters: Rafters) -> Bool {
+  any number in @first..=@last { is_between(number, left, right, rafters) }
+}
+
 // A rail that would overhang too far, or stand on one foot, is lengthened to the next rafter.
 fn rail_line(panels: Span, room: Span, rafters: Rafters, mounting: Mounting) -> RailLine {
   require rafters.spacing_mm <= mounting.max_span_mm
@@ -134,6 +144,7 @@ fn cut_rails(line: Span, mounting: Mounting) -> List<Span> {
     and result[result.size - 1].right == line.right
   claim every i in 1..result.size { result[i].left == result[i - 1].right }
   claim every rail in result { 0 < rail.right - rail.left <= mounting.rail_length_mm }
+  claim every rail in result { line.left <= rail.left and rail.right <= line.right }
   claim result.size == 1 or not result.any(rail => is_stub(rail.right - rail.left, mounting))
 
   // What's left is shared out anew each time, so that the rounding doesn't add up.
@@ -197,16 +208,6 @@ spec fn LaidLine.stands_on(self, rafters: Rafters, mounting: Mounting) -> Bool {
     and every rail in @rails { @feet.any(foot => rail.left <= foot.x <= rail.right) }
 }
 
-// The rail crosses a rafter between the outer feet, and yet has no foot of its own.
-spec fn is_left_hanging(rail: Rect, feet: [Point], rafters: Rafters) -> Bool {
-  require feet.size > 0
-
-  not feet.any(foot => rail.left <= foot.x <= rail.right) and any number: Size {
-    x = rafters.first_mm + number * rafters.spacing_mm
-    rail.left <= x <= rail.right and feet[0].x <= x <= feet[feet.size - 1].x
-  }
-}
-
 // It passes under the panel, and comes out on both sides.
 spec fn LaidLine.crosses(self, panel: Rect) -> Bool {
   @rails.size > 0
@@ -266,7 +267,11 @@ fn feet_under(
   }
 
   claim every i in 1..result.size { 0 < result[i].x - result[i - 1].x <= mounting.max_span_mm }
-  claim every rail in rails { not is_left_hanging(rail, result, rafters) }
+  claim every rail in rails {
+    if line.has_rafter(rail.left, rail.right, rafters) {
+      result.any(foot => rail.left <= foot.x <= rail.right)
+    }
+  }
 
   step = mounting.max_span_mm / rafters.spacing_mm
   crossings = rails.map(rail => crossing(rail, rafters))
@@ -290,24 +295,66 @@ fn feet_under(
   feet
 }
 
+// A cut piece would have no foot, as it crosses no rafter between its line's outer feet.
+pub data NoFoot {}
+
+// Whether the shortest piece that may be cut could fit between two rafters, or in the overhang.
+pub spec fn may_miss_rafters(rafters: Rafters, mounting: Mounting) -> Bool {
+  not is_stub(max(rafters.spacing_mm, mounting.max_overhang_mm) - 1, mounting)
+}
+
+// A piece that's as long as both the spacing and the overhang can't miss its line's rafters.
+proof fn long_piece_has_rafter(line: RailLine, piece: Rect, rafters: Rafters, mounting: Mounting) {
+  require is_supported(line, rafters, mounting)
+  require line.span.left <= piece.left and piece.right <= line.span.right
+  claim line.has_rafter(piece.left, piece.right, rafters)
+    or piece.right - piece.left < max(rafters.spacing_mm, mounting.max_overhang_mm)
+
+  if piece.right - piece.left >= max(rafters.spacing_mm, mounting.max_overhang_mm) {
+    number = max(line.first, max(piece.left - rafters.first_mm, 0).ceil_div(rafters.spacing_mm))
+    prove number <= line.last
+    prove is_between(number, piece.left, piece.right, rafters)
+  }
+}
+
 fn Hardware.lay(edit self, line: RailLine, y: Int, rafters: Rafters, mounting: Mounting) {
   proved require is_supported(line, rafters, mounting) and @stands_on(rafters, mounting)
   claim @stands_on(rafters, mounting)
-  claim @lines.size == old @lines.size + 1 and (old @lines).is_prefix_of(@lines)
+  claim if succeeds {
+    @lines.size == old @lines.size + 1 and (old @lines).is_prefix_of(@lines)
+  }
+
   claim every panel: Rect {
-    if line.span.left < panel.left
+    if succeeds
+        and line.span.left < panel.left
         and panel.right < line.span.right
         and panel.bottom < y < panel.top {
       @lines[@lines.size - 1].crosses(panel)
     }
   }
 
-  claim @lines[@lines.size - 1].y == y
+  claim if succeeds { @lines[@lines.size - 1].y == y }
+
+  // A line is only refused if one of its pieces has no rafter that could take a foot.
+  claim if fails {
+    any piece in cut_rails(line.span, mounting) {
+      not line.has_rafter(piece.left, piece.right, rafters)
+    }
+  }
+
+  claim if fails { may_miss_rafters(rafters, mounting) }
 
   bottom = y - rail_width / 2
   rails = cut_rails(line.span, mounting)
     .map(rail => Rect { left: rail.left, bottom, right: rail.right, top: bottom + rail_width })
   feet = feet_under(line, rails, y, rafters, mounting)
+  for rail in rails {
+    if not feet.any(foot => rail.left <= foot.x <= rail.right) {
+      proof long_piece_has_rafter(line, rail, rafters, mounting)
+      fail NoFoot {}
+    }
+  }
+
   prove LaidLine { y, rails, feet }.stands_on(rafters, mounting)
   @lines = proof_only(@lines + [LaidLine { y, rails, feet }])
   @splices.append(rails[1..].map(rail => Point { x: rail.left, y }))
@@ -318,13 +365,20 @@ fn Hardware.lay(edit self, line: RailLine, y: Int, rafters: Rafters, mounting: M
 fn Hardware.mount(edit self, run: Run, rafters: Rafters, mounting: Mounting) {
   proved require run.is_row() and @stands_on(rafters, mounting)
   claim @stands_on(rafters, mounting)
-  claim every panel in run.panels { @carries(panel) }
-  claim every panel: Rect {
-    if (old self).carries(panel) { @carries(panel) }
+  claim if succeeds {
+    every panel in run.panels { @carries(panel) }
   }
 
-  claim @end_clamps.size == old @end_clamps.size + 4
-  claim @mid_clamps.size == old @mid_clamps.size + 2 * (run.panels.size - 1)
+  claim every panel: Rect {
+    if succeeds and (old self).carries(panel) { @carries(panel) }
+  }
+
+  claim if succeeds { @end_clamps.size == old @end_clamps.size + 4 }
+  claim if succeeds {
+    @mid_clamps.size == old @mid_clamps.size + 2 * (run.panels.size - 1)
+  }
+
+  claim if fails { may_miss_rafters(rafters, mounting) }
 
   first = run.panels[0]
   panels = Span { left: first.left, right: run.panels[run.panels.size - 1].right }
@@ -342,12 +396,15 @@ fn Hardware.mount(edit self, run: Run, rafters: Rafters, mounting: Mounting) {
 
 pub fn mount_all(runs: [Run], rafters: Rafters, mounting: Mounting) -> Hardware {
   proved require every run in runs { run.is_row() }
-  claim result.stands_on(rafters, mounting)
-  claim every run in runs {
-    every panel in run.panels { result.carries(panel) }
+  claim if succeeds { result.stands_on(rafters, mounting) }
+  claim if succeeds {
+    every run in runs {
+      every panel in run.panels { result.carries(panel) }
+    }
   }
 
-  claim result.has_clamps_for(runs.flat_map(run => run.panels).size)
+  claim if succeeds { result.has_clamps_for(runs.flat_map(run => run.panels).size) }
+  claim if fails { may_miss_rafters(rafters, mounting) }
 
   var hardware = Hardware {}
   for run in runs { hardware.mount(run, rafters, mounting) }

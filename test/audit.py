@@ -448,7 +448,7 @@ def odd_design(between):
 def short_rail_design(between):
     """Rails about as long as the rafters' spacing or the overhang, so that some can't have a foot."""
     design = random_design(between)
-    design["mounting"]["rail_length_mm"] = between(500, 1100)
+    design["mounting"]["rail_length_mm"] = between(500, 800)
     return design
 
 
