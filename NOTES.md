@@ -1,13 +1,7 @@
 # Notes
 
 ## Open questions
-- Should a set that someone has edited be refused? Prices that were typed into parts.csv are lost on
-  the next run, with no warning, and so is a file that's put in the folder while a run is writing.
-  Telling an edit would take a checksum in each file, and would refuse one that was only saved again.
-- May a row change height where a path or an obstacle splits it? It can't now, so a face whose two
-  halves each have room for 3 panels, at different heights, can be said to have room for just 4, and
-  be refused as too small for a chain of 5. Laying out each half by itself would fit more, in rows
-  that don't line up.
+None.
 
 ## Rules that must always hold
 1. No panel or rail covers an obstacle or a clear path, or hangs over the edge of my roof.
@@ -26,7 +20,8 @@
 ## Other rules that a user would notice
 - The set has one inverter, with one chain on each input. Panels that it can't take are left off,
   and the output says how many and why.
-- A row keeps one height and one orientation across its whole face, though obstacles may split it.
+- A row keeps one height and one orientation across its whole face, though a path or an obstacle
+  may split it.
 - A face uses portrait rows if they hold all the panels that get wired there, or else landscape
   rows, and mixed rows only if neither does.
 - A chain stays on one face, and snakes along the rows from the lower left. A face has the fewest
