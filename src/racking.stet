@@ -312,7 +312,6 @@ proof fn long_piece_has_rafter(line: RailLine, piece: Rect, rafters: Rafters, mo
 
   if piece.right - piece.left >= max(rafters.spacing_mm, mounting.max_overhang_mm) {
     number = max(line.first, max(piece.left - rafters.first_mm, 0).ceil_div(rafters.spacing_mm))
-    prove number <= line.last
     prove is_between(number, piece.left, piece.right, rafters)
   }
 }
