@@ -12,14 +12,26 @@ None.
 6. Every rail stands on rafters, within the span and overhang that its maker allows. In every set
    that's written, each cut piece has a foot on a rafter.
 7. Everything that I take to an installer is marked for their review.
-8. No other choice of chains wires more panels.
-9. No choice that wires as many puts more on a face without taking some from a face that I listed
-   before it.
+8. Without yearly figures, no other choice of chains wires more panels.
+9. No choice that wires as many, and makes as much if I gave yearly figures, puts more on a face
+   without taking some from a face that I listed before it.
 10. No set is written from a temperature coefficient outside -1 to -0.15.
+11. If my target can be met, it is, and no choice of chains meets it with fewer panels. None with as
+    many panels makes more.
+12. With figures but no target, or one that can't be met, no choice of chains makes more in a year.
+    None makes as much with fewer panels.
+13. The summary and the sheets show the same outputs, and never more than the plan makes by my
+    figures.
 
 ## Other rules that a user would notice
 - The set has one inverter, with one chain on each input. Panels that it can't take are left off,
   and the output says how many and why.
+- When the target is met, that's the reason given for panels that would otherwise be left off for
+  the inverter's power. The reasons about inputs and voltage stay.
+- Each output is rounded down by itself, so the faces' can add up to a little less than the total.
+  A shortfall is the target less the total that's shown.
+- The limit of 200 panels counts whole ones, so power for 200 and a part of another is accepted.
+- A `yearly_kwh_per_kw` or a `target_kwh` that's null counts as left out, as a null `ridge_mm` does.
 - A row keeps one height and one orientation across its whole face, though a path or an obstacle
   may split it.
 - A face uses portrait rows if they hold all the panels that get wired there, or else landscape
@@ -34,7 +46,8 @@ None.
 - A line is cut into the fewest pieces, of about the same length. Its feet are as far apart as the
   span allows, except where that would leave a piece without one. A foot at a splice holds both.
 - A piece with no rafter to stand on has the design refused. Panels aren't moved or left off, and
-  cuts aren't moved, to avoid that. Where no system is possible, that's what is said instead.
+  cuts aren't moved, to avoid that. Where no system is possible, that's what is said instead. Only
+  the chosen plan is judged, so "the most possible" may be one that would be refused.
 - A panel may touch the boundary of a path or a clearance, and a voltage may equal its limit.
 - The voltages that are shown are rounded to 0.01 V, toward the limit that they have to meet.
 - A slanted edge's length is rounded up to a whole millimeter, so the path along it can be kept a
