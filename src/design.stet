@@ -11,6 +11,8 @@ pub data Temperatures { coldest_c: Celsius, hottest_panel_c: Celsius }
 
 pub type Faces = List<Face> where it.size > 0, "must have at least one face"
 
+pub type TargetKwh = Int where 1 <= it <= 1_000_000
+
 pub data Design {
   title: Name,
   temperatures: Temperatures,
@@ -18,9 +20,19 @@ pub data Design {
   inverter: Inverter,
   mounting: Mounting,
   faces: Faces,
+  target_kwh: TargetKwh? = none,  // what the household uses in a year
 }
 
 Design is Json
+
+// Whether the faces say what panels would make there.
+pub fn Design.has_figures(self) -> Bool { @faces.all(face => face.yearly_kwh_per_kw is not none) }
+
+// The number of panels that the inverter's power covers.
+pub fn Design.most_panels(self) -> Size { @inverter.max_panel_watts / @panel.watts }
+
+const max_faces_with_figures = 20
+const max_panels_with_figures = 200
 
 pub data InvalidDesign { message: Text }
 
@@ -44,6 +56,33 @@ fn decode(source: Str) -> Design {
   }
 }
 
+fn check_figures(design: Design) {
+  if design.faces.find_where(face => face.yearly_kwh_per_kw is none) is some(index) {
+    missing = "faces[{index}]: {design.faces[index].name} needs yearly_kwh_per_kw"
+    if design.target_kwh is not none {
+      fail InvalidDesign { message: "{missing}, as there's a target_kwh" }
+    }
+
+    if design.faces.any(face => face.yearly_kwh_per_kw is not none) {
+      fail InvalidDesign { message: "{missing}, as another face has it" }
+    }
+
+    return
+  }
+
+  if design.faces.size > max_faces_with_figures {
+    fail InvalidDesign {
+      message: "faces: a design with yearly_kwh_per_kw can have up to {max_faces_with_figures} faces",
+    }
+  }
+
+  if design.most_panels() > max_panels_with_figures {
+    fail InvalidDesign {
+      message: "inverter.max_panel_watts: in a design with yearly_kwh_per_kw, it can cover up to {max_panels_with_figures} panels",
+    }
+  }
+}
+
 pub fn parse(source: Str) -> Design {
   design = decode(source)
   for index, face in design.faces {
@@ -58,5 +97,6 @@ pub fn parse(source: Str) -> Design {
     }
   }
 
+  check_figures(design)
   design
 }

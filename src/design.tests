@@ -1,10 +1,12 @@
-import ./samples { house, house_json }
+import ./samples { house, house_json, with_figures }
 
-// Returns the complaint about the example after one edit to it.
-fn complaint(before: Str, after: Str) -> Text {
-  _ = parse(house_json.replace(before, after)) catch e { return e.message }
+fn verdict(source: Str) -> Text {
+  _ = parse(source) catch e { return e.message }
   "accepted"
 }
+
+// Returns the complaint about the example after one edit to it.
+fn complaint(before: Str, after: Str) -> Text { verdict(house_json.replace(before, after)) }
 
 test "the example is read exactly" {
   expect house().panel.voc_percent_per_c == -0.27
@@ -71,4 +73,54 @@ test "a coefficient that has too many digits is still told its range and its uni
   expect complaint(figure, each("-0.00275", "-0.27501"))
     == "{place}: must have at most 4 digits after the point, and {coefficient_rule}"
   expect complaint(figure, "-1e30") == "{place}: is out of range, and {coefficient_rule}"
+}
+
+test "a yearly figure and a target are whole numbers in their ranges" {
+  (place, figure, most) =
+    each(("faces[1].yearly_kwh_per_kw", ":1100", 3_000), ("target_kwh", ":8000", 1_000_000))
+
+  source = json.encode(with_figures(8_000))
+  for inside in [1, most] {
+    expect verdict(source.replace(figure, ":{inside}")) == "accepted"
+  }
+
+  for outside in [0, -1, most + 1] {
+    expect verdict(source.replace(figure, ":{outside}")) == "{place}: line 1: must be 1 to {most}"
+  }
+
+  expect verdict(source.replace(figure, ":9.5")) == "{place}: line 1: must be a whole number"
+  expect verdict(source.replace(figure, `:"9"`)).starts_with("{place}: line 1: must be ")
+}
+
+test "a null counts as left out" {
+  source = json.encode(with_figures(8_000)).replace(":8000", ":null")
+  expect parse(source) == with_figures()
+  expect verdict(source.replace(":1100", ":null"))
+    == "faces[1]: West hip needs yearly_kwh_per_kw, as another face has it"
+}
+
+test "the first face that lacks a figure is named" {
+  var given = with_figures(west: none)
+  given.faces.push(samples.bare_face(900, 900))
+  expect verdict(json.encode(given))
+    == "faces[1]: West hip needs yearly_kwh_per_kw, as another face has it"
+  expect verdict(json.encode(with_figures(south: none)))
+    == "faces[0]: South needs yearly_kwh_per_kw, as another face has it"
+  expect verdict(json.encode(with_figures(8_000, none, none)))
+    == "faces[0]: South needs yearly_kwh_per_kw, as there's a target_kwh"
+}
+
+fn sized(take given: Design, faces: Size, watts: Int) -> Text {
+  given.faces = List.filled(faces, given.faces[0])
+  given.inverter.max_panel_watts = watts
+  json.encode(given)
+}
+
+test "only a design with figures is limited to 20 faces and 200 panels" {
+  expect verdict(sized(with_figures(), 20, 201 * 405 - 1)) == "accepted"
+  expect verdict(sized(with_figures(), 21, 200 * 405))
+    == "faces: a design with yearly_kwh_per_kw can have up to 20 faces"
+  expect verdict(sized(with_figures(), 20, 201 * 405))
+    == "inverter.max_panel_watts: in a design with yearly_kwh_per_kw, it can cover up to 200 panels"
+  expect verdict(sized(house(), 21, 201 * 405)) == "accepted"
 }

@@ -117,7 +117,7 @@ fn inverter_limits(design: Design) -> Limits {
   lengths = voltage.chain_lengths(design)
   if lengths.shortest > lengths.longest { fail NoPlan.no_chain_length(lengths) }
 
-  most_panels = inverter.max_panel_watts / panel.watts
+  most_panels = design.most_panels()
   if most_panels < lengths.shortest { fail NoPlan.too_much_power(lengths.shortest) }
 
   Limits { lengths, chains: inverter.inputs, panels: most_panels }

@@ -42,6 +42,9 @@ pub fn Zone.keep_out(self) -> Rect {
   }
 }
 
+// What 1 kW of panels makes in a year, shade included.
+pub type KwhPerKw = Int where 1 <= it <= 3_000
+
 // The ridge is parallel to the eave, so a face can be a rectangle, a hip, a triangle or a valley.
 pub data Face {
   name: Name,
@@ -53,6 +56,7 @@ pub data Face {
   clear_edges_mm: ClearEdges,
   obstacles: List<Zone> = [],
   paths: List<Zone> = [],
+  yearly_kwh_per_kw: KwhPerKw? = none,
 } where eave_mm > 0 or (ridge_mm else 0) > 0, "needs an eave or a ridge that's longer than 0"
 
 fn Face.ridge_length(self) -> Margin { @ridge_mm else @eave_mm }

@@ -8,6 +8,14 @@ pub fn house() -> Design {
   design.parse(house_json) catch e { panic("the example is valid, but: {e.message}") }
 }
 
+// The example, with a yearly figure for each of its two faces.
+pub fn with_figures(target_kwh: Int? = none, south: Int? = 1_400, west: Int? = 1_100) -> Design {
+  var given = Design { ..house(), target_kwh }
+  given.faces[0].yearly_kwh_per_kw = south
+  given.faces[1].yearly_kwh_per_kw = west
+  given
+}
+
 // A rectangle with nothing on it, no clear paths, and a rafter every 600 mm.
 pub fn bare_face(eave_mm: Int, slope_mm: Int) -> Face {
   Face {
