@@ -4,8 +4,8 @@ import server/scenarios {
   CommandResult, check_all_or_nothing, check_concurrent, read_file, run_command, write_file,
 }
 import ./design { Design }
-import ./roof { ClearEdges, Face }
-import ./samples { house_json }
+import ./roof { ClearEdges, Face, Rafters }
+import ./samples { house_json, with_figures }
 import ./units { Volts }
 
 fn with_design(text: Str, scene: fn()) {
@@ -485,4 +485,68 @@ test "short rails still give exit code 1 where no system is possible" with scena
       stderr: "solarset: no system is possible: a chain needs 5 panels on one face, but no face has room for more than 3\n",
     }
   })
+}
+
+test "yearly figures give an estimate for the system and for each face" with scenarios {
+  expect_summary(json.encode(with_figures()), """
+    FOR INSTALLER REVIEW - NOT FOR CONSTRUCTION
+    14 Alder Lane: 25 panels in 3 chains, 10,125 W
+    Estimated output: 13,446 kWh a year.
+
+    South: 19 panels in landscape rows
+      Estimated output: 10,773 kWh a year.
+      Panels that fit in each row layout: portrait 15, landscape 19, mixed 19.
+      Chain 1: 10 panels, from 262.86 V hot to 415.19 V cold.
+      Chain 2: 9 panels, from 236.57 V hot to 373.68 V cold.
+
+    West hip: 6 panels in portrait rows
+      Estimated output: 2,673 kWh a year.
+      Panels that fit in each row layout: portrait 6, landscape 4, mixed 6.
+      Chain 3: 6 panels, from 157.71 V hot to 249.12 V cold.
+
+    Wrote roof-1.svg, roof-2.svg, wiring.svg, parts.svg, parts.csv, all.html.
+
+    """)
+}
+
+// A face with room for one row of upright panels.
+fn strip(name: Str, panels: Int, yearly_kwh_per_kw: Int) -> Face {
+  rafters = Rafters { first_mm: 50, spacing_mm: 400 }
+  Face { ..samples.bare_face(500 + 1_154 * panels, 1_730), name, rafters, yearly_kwh_per_kw }
+}
+
+fn with_strips(title: Str, faces: List<Face>, target_kwh: Int? = none) -> Design {
+  var given = Design { ..samples.house(), title, faces, target_kwh }
+  given.panel.allows_landscape = false
+  given
+}
+
+test "the most output is chosen, though it leaves some power unused" with scenarios {
+  var given = with_strips("Gable", [strip("North", 21, 800), strip("South", 21, 1_400)])
+  given.inverter.max_panel_watts = 9_000
+  expect_summary(json.encode(given), """
+    FOR INSTALLER REVIEW - NOT FOR CONSTRUCTION
+    Gable: 21 panels in 2 chains, 8,505 W
+    Estimated output: 11,907 kWh a year.
+
+    North: 0 panels
+      Panels that fit in each row layout: portrait 21.
+      21 panels left off, as the inverter can't take more power.
+
+    South: 21 panels in portrait rows
+      Estimated output: 11,907 kWh a year.
+      Panels that fit in each row layout: portrait 21.
+      Chain 1: 11 panels, from 289.14 V hot to 456.71 V cold.
+      Chain 2: 10 panels, from 262.86 V hot to 415.19 V cold.
+
+    Wrote roof-1.svg, roof-2.svg, wiring.svg, parts.svg, parts.csv, all.html.
+
+    """)
+}
+
+test "a face without a figure is refused if another has one" with scenarios {
+  expect_refusal(
+    json.encode(with_figures(west: none)),
+    "faces[1]: West hip needs yearly_kwh_per_kw, as another face has it",
+  )
 }

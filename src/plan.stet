@@ -3,6 +3,7 @@
 import ./clearance { covers_only_free_roof, is_clear }
 import ./design { Design }
 import ./equipment { Mounting }
+import ./estimate { Estimate }
 import ./geometry { Rect }
 import ./layout { Layout, Style }
 import ./racking { Hardware, Run }
@@ -42,7 +43,11 @@ pub fn FacePlan.input(self, chain: Size) -> Int { @first_input + chain }
 // How many panels would fit, if they didn't have to be wired.
 pub fn FacePlan.capacity(self) -> Size { best_capacity(@tried) }
 
-pub type Plan { pub readonly design: Design, pub readonly faces: List<FacePlan> }
+pub type Plan {
+  pub readonly design: Design,
+  pub readonly faces: List<FacePlan>,
+  pub readonly estimate: Estimate?,  // if the design has yearly figures
+}
   claim @faces.size == @design.faces.size
     and every i, each in @faces { each.face == @design.faces[i] }
   claim every each in @faces {
@@ -121,6 +126,13 @@ fn inverter_limits(design: Design) -> Limits {
   if most_panels < lengths.shortest { fail NoPlan.too_much_power(lengths.shortest) }
 
   Limits { lengths, chains: inverter.inputs, panels: most_panels }
+}
+
+// Yearly figures decide the shares if there are any. Otherwise the most panels are wired.
+fn choose(design: Design, capacities: [Size], limits: Limits) -> (List<Share>, Estimate?) {
+  if not design.has_figures() { return (wiring.share_out(capacities, limits), none) }
+  (shares, estimated) = estimate.share_out(design, capacities, limits)
+  (shares, estimated)
 }
 
 // The wire snakes up the face, so that it turns at the end of a row and doesn't cross back.
@@ -250,8 +262,9 @@ pub fn Plan.new(design: Design) -> Plan {
     }
   }
 
-  // No other choice of chains wires more panels, or as many with more on an earlier face.
-  claim if succeeds {
+  // Without yearly figures, no other choice of chains wires more panels, or as many with more on an
+  // earlier face.
+  claim if succeeds and not design.has_figures() {
     every other: [Share] {
       if wiring.is_allowed(other, result.faces.map(each => each.capacity()), limits_of(design)) {
         wiring.is_no_better(other, result.faces.map(each => each.share()))
@@ -289,7 +302,7 @@ pub fn Plan.new(design: Design) -> Plan {
     layout.holds_the_most(capacities[i], face, design.panel, design.mounting)
   }
 
-  shares = wiring.share_out(capacities, limits)
+  (shares, estimated) = choose(design, capacities, limits)
   chains_in_all = shares.sum(share => share.chains)
   if chains_in_all == 0 {
     most = capacities.max() else panic("a design has a face")
@@ -313,5 +326,5 @@ pub fn Plan.new(design: Design) -> Plan {
   prove faces.map(each => each.capacity()) == capacities
   prove faces.map(each => each.share()) == shares
   prove limits == limits_of(design)
-  Plan { design, faces }
+  Plan { design, faces, estimate: estimated }
 }

@@ -1,5 +1,5 @@
 import ./equipment { Inverter, Panel }
-import ./samples { SampleFace, bare_face, house }
+import ./samples { SampleFace, bare_face, house, with_figures }
 
 fn with_inverter(inverter: Inverter) -> Design { Design { ..house(), inverter } }
 
@@ -103,4 +103,10 @@ test "a rail that's shorter than the span doesn't hang between two splices" {
   var design = house()
   design.mounting = Mounting { ..design.mounting, rail_length_mm: length, max_span_mm: span }
   for face in Plan(design).faces { expect rails_without_feet(face.hardware) == [] }
+}
+
+test "outputs are rounded down, and the total from its exact sum" {
+  // The faces make 10,780.695 and 2,677.86 kWh.
+  expect Plan(with_figures(south: 1_401, west: 1_102)).estimate
+    is some(Estimate { kwh: 13_458, kwh_by_face: [10_780, 2_677], .. })
 }

@@ -175,7 +175,7 @@ pub fn draw(planned: Plan, index: Size) -> Sheet {
 
   page.heading("On this face")
   add_key(edit page, each)
-  for note in summary.face_notes(each) { page.paragraph(note) }
+  for note in summary.face_notes(planned, index) { page.paragraph(note) }
   add_measurements(edit page, face, each.runs)
   page
 }

@@ -1,4 +1,4 @@
-import ./samples { house }
+import ./samples { house, with_figures }
 
 fn drawn(index: Size) -> Text { draw(Plan(house()), index).svg(1, 1).xml() }
 
@@ -20,4 +20,14 @@ test "each panel is tagged with its chain, and the chains count on from face to 
     for position in 1..=size { expect svg.count(">{input}.{position}<") == 1 }
     expect not svg.contains(">{input}.{size + 1}<")
   }
+}
+
+test "a face shows its output if it has a figure and panels" {
+  var given = with_figures()
+  expect draw(Plan(given), 1).svg(1, 1).xml().contains(">Estimated output: 2,673 kWh a year.<")
+  expect not drawn(1).contains("kWh")
+
+  given.inverter.inputs = 1
+  expect draw(Plan(given), 0).svg(1, 1).xml().contains(">Estimated output: 7,371 kWh a year.<")
+  expect not draw(Plan(given), 1).svg(1, 1).xml().contains("kWh")
 }

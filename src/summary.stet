@@ -1,5 +1,5 @@
 // Sentences that describe a plan, for the terminal and the sheets.
-import ./plan { FacePlan, Plan }
+import ./plan { Plan }
 import ./units { panel_count }
 import ./voltage
 
@@ -13,9 +13,23 @@ pub fn system_size(planned: Plan) -> Text {
   "{panel_count(count)} in {chains}, {(count * planned.design.panel.watts).with_commas()} W"
 }
 
-pub fn face_notes(each: FacePlan) -> List<Text> {
+fn output_line(kwh: Int) -> Text { "Estimated output: {kwh.with_commas()} kWh a year." }
+
+// What the whole system would make, if the design has the figures for that.
+pub fn output_notes(planned: Plan) -> List<Text> {
+  estimate = planned.estimate else return []
+  [output_line(estimate.kwh)]
+}
+
+pub fn face_notes(planned: Plan, face: Size) -> List<Text> {
+  each = planned.faces[face]
+  var notes = List<Text>()
+  if planned.estimate is some(estimate) and not each.panels.is_empty() {
+    notes.push(output_line(estimate.kwh_by_face[face]))
+  }
+
   tried = each.tried.map(layout => "{layout.style.name} {layout.capacity()}").join(", ")
-  var notes: List<Text> = ["Panels that fit in each row layout: {tried}."]
+  notes.push("Panels that fit in each row layout: {tried}.")
   if each.shortfall is some(shortfall) {
     notes.push("{panel_count(each.capacity() - each.panels.size)} left off, as {shortfall.reason}.")
   }
@@ -27,10 +41,11 @@ pub fn lines(planned: Plan) -> List<Text> {
   claim result.size > 0 and is_marked(result[0])
 
   var all: List<Text> = [review_mark, "{planned.design.title}: {system_size(planned)}"]
-  for each in planned.faces {
+  all.append(output_notes(planned))
+  for face, each in planned.faces {
     rows = if each.panels.is_empty() { "" } else { " in {each.style.name} rows" }
     all.append(["", "{each.face.name}: {panel_count(each.panels.size)}{rows}"])
-    for note in face_notes(each) { all.push("  {note}") }
+    for note in face_notes(planned, face) { all.push("  {note}") }
     for index, chain in each.chains {
       volts = voltage.chain_volts(planned.design, chain.size)
       all.push(

@@ -1,0 +1,29 @@
+// Sizes the system for a design with yearly figures, and says what it would make.
+import ./design { Design }
+import ./roof { Face }
+import ./sizing { Site }
+import ./wiring { Limits, Share }
+
+// The outputs that are shown, each rounded down from its exact value.
+pub data Estimate { kwh: Int, kwh_by_face: List<Int> }
+
+// Watts times kWh per kW are watt-hours.
+fn panel_wh(design: Design, face: Face) -> Size {
+  design.panel.watts * (face.yearly_kwh_per_kw else panic("every face has a figure"))
+}
+
+fn whole_kwh(wh: Int) -> Int { wh / 1_000 }
+
+// Returns a share for each face, given how many panels fit there, and what those would make.
+pub fn share_out(design: Design, capacities: [Size], limits: Limits) -> (List<Share>, Estimate) {
+  require design.has_figures() and capacities.size == design.faces.size
+
+  sites = List.filled_by(capacities.size, i => {
+    Site { capacity: capacities[i], panel_wh: panel_wh(design, design.faces[i]) }
+  })
+
+  chosen = sizing.most_output(sizing.best_choices(sites, limits))
+  kwh_by_face =
+    List.filled_by(sites.size, i => whole_kwh(chosen.shares[i].panels * sites[i].panel_wh))
+  (chosen.shares, Estimate { kwh: whole_kwh(chosen.wh), kwh_by_face })
+}
