@@ -550,3 +550,143 @@ test "a face without a figure is refused if another has one" with scenarios {
     "faces[1]: West hip needs yearly_kwh_per_kw, as another face has it",
   )
 }
+
+test "a target is met with the fewest panels" with scenarios {
+  expect_summary(json.encode(with_figures(8_000)), """
+    FOR INSTALLER REVIEW - NOT FOR CONSTRUCTION
+    14 Alder Lane: 15 panels in 2 chains, 6,075 W
+    Estimated output: 8,505 kWh a year.
+    Target of 8,000 kWh: met. The most possible is 13,446 kWh, from 25 panels.
+
+    South: 15 panels in portrait rows
+      Estimated output: 8,505 kWh a year.
+      Panels that fit in each row layout: portrait 15, landscape 19, mixed 19.
+      4 panels left off, as the target is met.
+      Chain 1: 8 panels, from 210.28 V hot to 332.16 V cold.
+      Chain 2: 7 panels, from 184.00 V hot to 290.64 V cold.
+
+    West hip: 0 panels
+      Panels that fit in each row layout: portrait 6, landscape 4, mixed 6.
+      6 panels left off, as the target is met.
+
+    Wrote roof-1.svg, roof-2.svg, wiring.svg, parts.svg, parts.csv, all.html.
+
+    """)
+}
+
+test "a target that needs a second face takes a shortest chain there" with scenarios {
+  expect_summary(json.encode(with_figures(11_000)), """
+    FOR INSTALLER REVIEW - NOT FOR CONSTRUCTION
+    14 Alder Lane: 21 panels in 3 chains, 8,505 W
+    Estimated output: 11,299 kWh a year.
+    Target of 11,000 kWh: met. The most possible is 13,446 kWh, from 25 panels.
+
+    South: 16 panels in landscape rows
+      Estimated output: 9,072 kWh a year.
+      Panels that fit in each row layout: portrait 15, landscape 19, mixed 19.
+      3 panels left off, as the target is met.
+      Chain 1: 8 panels, from 210.28 V hot to 332.16 V cold.
+      Chain 2: 8 panels, from 210.28 V hot to 332.16 V cold.
+
+    West hip: 5 panels in portrait rows
+      Estimated output: 2,227 kWh a year.
+      Panels that fit in each row layout: portrait 6, landscape 4, mixed 6.
+      1 panel left off, as the target is met.
+      Chain 3: 5 panels, from 131.43 V hot to 207.60 V cold.
+
+    Wrote roof-1.svg, roof-2.svg, wiring.svg, parts.svg, parts.csv, all.html.
+
+    """)
+}
+
+test "exactly enough meets a target, on the first of two equal faces" with scenarios {
+  faces = [
+    strip("Porch", 4, 1_500),
+    strip("North", 12, 900),
+    strip("East", 12, 1_000),
+    strip("West", 12, 1_000),
+  ]
+
+  expect_summary(json.encode(with_strips("Exactly enough", copy faces, 2_430)), """
+    FOR INSTALLER REVIEW - NOT FOR CONSTRUCTION
+    Exactly enough: 6 panels in 1 chain, 2,430 W
+    Estimated output: 2,430 kWh a year.
+    Target of 2,430 kWh: met. The most possible is 14,094 kWh, from 36 panels.
+
+    Porch: 0 panels
+      Panels that fit in each row layout: portrait 4.
+      4 panels left off, as chains within the voltage limits can't take more.
+
+    North: 0 panels
+      Panels that fit in each row layout: portrait 12.
+      12 panels left off, as the target is met.
+
+    East: 6 panels in portrait rows
+      Estimated output: 2,430 kWh a year.
+      Panels that fit in each row layout: portrait 12.
+      6 panels left off, as the target is met.
+      Chain 1: 6 panels, from 157.71 V hot to 249.12 V cold.
+
+    West: 0 panels
+      Panels that fit in each row layout: portrait 12.
+      12 panels left off, as the target is met.
+
+    Wrote roof-1.svg, roof-2.svg, roof-3.svg, roof-4.svg, wiring.svg, parts.svg, parts.csv, all.html.
+
+    """)
+}
+
+test "a target that's out of reach gets the most output, from the fewest panels" with scenarios {
+  var given = with_strips("One input", [strip("East", 12, 1_000), strip("South", 10, 1_200)], 6_000)
+  given.inverter.inputs = 1
+  expect_summary(json.encode(given), """
+    FOR INSTALLER REVIEW - NOT FOR CONSTRUCTION
+    One input: 10 panels in 1 chain, 4,050 W
+    Estimated output: 4,860 kWh a year.
+    Target of 6,000 kWh: 1,140 kWh short.
+
+    East: 0 panels
+      Panels that fit in each row layout: portrait 12.
+      12 panels left off, as the inverter has no free input.
+
+    South: 10 panels in portrait rows
+      Estimated output: 4,860 kWh a year.
+      Panels that fit in each row layout: portrait 10.
+      Chain 1: 10 panels, from 262.86 V hot to 415.19 V cold.
+
+    Wrote roof-1.svg, roof-2.svg, wiring.svg, parts.svg, parts.csv, all.html.
+
+    """)
+}
+
+test "a target is refused unless every face has a figure" with scenarios {
+  (south, face) = each((some(1_400), "faces[1]: West hip"), (none, "faces[0]: South"))
+  expect_refusal(
+    json.encode(with_figures(8_000, south, none)),
+    "{face} needs yearly_kwh_per_kw, as there's a target_kwh",
+  )
+}
+
+test "short rails are judged on the chosen plan, and don't change the choice" with scenarios {
+  var given = with_figures(8_000)
+  given.mounting.rail_length_mm = 700
+  given.faces[1].rafters.spacing_mm = 1_200
+  given.inverter.tracking_min_volts = 50
+  with_design(json.encode(given), () => {
+    expect run_command("house.json set").stdout
+      .contains("met. The most possible is 12,109 kWh, from 22 panels.")
+  })
+
+  // South alone would still meet the target.
+  given.faces[1].yearly_kwh_per_kw = 1_500
+  expect_refusal(json.encode(given), no_foot(1, "West hip"))
+}
+
+test "figures and a target still give exit code 1 where no system is possible" with scenarios {
+  with_design(json.encode(with_strips("Porch", [strip("Porch", 4, 1_500)], each(none, 1))), () => {
+    expect run_command("house.json set") == CommandResult {
+      exit_code: 1,
+      stderr: "solarset: no system is possible: a chain needs 5 panels on one face, but no face has room for more than 4\n",
+    }
+  })
+}

@@ -313,7 +313,8 @@ pub fn Plan.new(design: Design) -> Plan {
   for i, share in shares {
     invariant inputs_count_on(faces) and first_input == 1 + faces.sum(each => each.chains.size)
 
-    shortfall = wiring.shortfall(capacities[i], share, chains_in_all, limits)
+    var shortfall = wiring.shortfall(capacities[i], share, chains_in_all, limits)
+    if shortfall == :power and estimated?.meets_target() == true { shortfall = :target }
     faces.push(
       plan_face(design, design.faces[i], tried[i], share, limits.lengths, first_input, shortfall)
     ) catch racking.NoFoot {} {

@@ -110,3 +110,26 @@ test "outputs are rounded down, and the total from its exact sum" {
   expect Plan(with_figures(south: 1_401, west: 1_102)).estimate
     is some(Estimate { kwh: 13_458, kwh_by_face: [10_780, 2_677], .. })
 }
+
+test "a target is held against the exact output" {
+  // All the panels make 13,458.555 kWh.
+  (kwh, outcome) = each(
+    (13_458, estimate.Outcome.met(13_458, 25)),
+    (13_459, estimate.Outcome.short(1)),
+    (1_000_000, estimate.Outcome.short(986_542)),
+  )
+
+  expect Plan(with_figures(kwh, 1_401, 1_102)).estimate?.target == estimate.Target { kwh, outcome }
+}
+
+test "the target only takes the place of the inverter's power as a reason, and only if it's met" {
+  var given = with_figures(1)
+  expect Plan(given).faces.map(face => face.shortfall) == [:target, :target]
+
+  given.inverter.inputs = 1
+  expect Plan(given).faces.map(face => face.shortfall) == [:target, :inputs]
+
+  given = with_figures(1_000_000)
+  given.inverter.max_panel_watts = 15 * 405
+  expect Plan(given).faces.map(face => face.shortfall) == [:power, :power]
+}

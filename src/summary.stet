@@ -1,4 +1,5 @@
 // Sentences that describe a plan, for the terminal and the sheets.
+import ./estimate { Target }
 import ./plan { Plan }
 import ./units { panel_count }
 import ./voltage
@@ -15,10 +16,22 @@ pub fn system_size(planned: Plan) -> Text {
 
 fn output_line(kwh: Int) -> Text { "Estimated output: {kwh.with_commas()} kWh a year." }
 
+fn target_line(target: Target) -> Text {
+  outcome = match target.outcome {
+    :met(most_kwh, most_panels) =>
+      "met. The most possible is {most_kwh.with_commas()} kWh, from {panel_count(most_panels)}"
+    :short(kwh) => "{kwh.with_commas()} kWh short"
+  }
+
+  "Target of {target.kwh.with_commas()} kWh: {outcome}."
+}
+
 // What the whole system would make, if the design has the figures for that.
 pub fn output_notes(planned: Plan) -> List<Text> {
   estimate = planned.estimate else return []
-  [output_line(estimate.kwh)]
+  var notes: List<Text> = [output_line(estimate.kwh)]
+  if estimate.target is some(target) { notes.push(target_line(target)) }
+  notes
 }
 
 pub fn face_notes(planned: Plan, face: Size) -> List<Text> {

@@ -250,6 +250,7 @@ pub table Shortfall | reason: Str {
   voltage           | "chains within the voltage limits can't take more"
   inputs            | "the inverter has no free input"
   power             | "the inverter can't take more power"
+  target            | "the target is met"
 }
 
 // Returns how many more panels one more chain would bring in, on a face with room for `capacity`.
