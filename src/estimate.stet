@@ -15,9 +15,7 @@ pub type Outcome = met(most_kwh: Int, most_panels: Size) | short(kwh: Int)
 pub fn Estimate.meets_target(self) -> Bool { @target is some(Target { outcome: :met(_, _), .. }) }
 
 // Watts times kWh per kW are watt-hours.
-fn panel_wh(design: Design, face: Face) -> Size {
-  design.panel.watts * (face.yearly_kwh_per_kw else panic("every face has a figure"))
-}
+fn panel_wh(design: Design, face: Face) -> Size { design.panel.watts * face.figure() }
 
 fn whole_kwh(wh: Int) -> Int { wh / 1_000 }
 

@@ -59,6 +59,9 @@ pub data Face {
   yearly_kwh_per_kw: KwhPerKw? = none,
 } where eave_mm > 0 or (ridge_mm else 0) > 0, "needs an eave or a ridge that's longer than 0"
 
+// Only for a design that has yearly figures.
+pub fn Face.figure(self) -> KwhPerKw { @yearly_kwh_per_kw else panic("every face has a figure") }
+
 fn Face.ridge_length(self) -> Margin { @ridge_mm else @eave_mm }
 
 // The rule for clear paths is stated in terms of the ridge's ends, so they have claims of their
