@@ -238,11 +238,56 @@ def chain_lengths(design, capacity):
     return [size for size in range(1, capacity + 1) if is_within_limits(design, size)]
 
 
-def face_notes(design, tried, chains, free_inputs):
+def output(design, face, panels):
+    """Returns what these panels make in a year, in exact kWh."""
+    return Fraction(panels * design["panel"]["watts"] * face.get("yearly_kwh_per_kw", 0), 1000)
+
+
+def total_output(design, faces):
+    return sum(output(design, face, sum(chains)) for face, chains in zip(design["faces"], faces))
+
+
+def meets_target(design, faces):
+    return total_output(design, faces) >= design.get("target_kwh", math.inf)
+
+
+def output_notes(design, best, most):
+    """Returns what the summary and the parts sheet have to say of the whole system's output."""
+    shown = math.floor(total_output(design, best))
+    notes = [f"Estimated output: {shown:,} kWh a year."] if has_figures(design) else []
+    if meets_target(design, best):
+        notes.append(f"Target of {design['target_kwh']:,} kWh: met. The most possible is "
+                     f"{math.floor(total_output(design, most)):,} kWh, "
+                     f"from {panel_count(sum(map(sum, most)))}.")
+    elif target := design.get("target_kwh"):
+        notes.append(f"Target of {target:,} kWh: {target - shown:,} kWh short.")
+    return notes
+
+
+def has_figures(design):
+    return "yearly_kwh_per_kw" in design["faces"][0]
+
+
+def check_outputs(design, notes, summary):
+    """The summary and the parts sheet have just these notes, and the sheet has each figure."""
+    assert summary.split("\n\n")[0].split("\n")[2:] == notes, summary
+    _, texts = read_sheet("parts.svg")
+    shown = [text for text in texts if "kWh" in text]
+    assert shown[:len(notes)] == notes
+    assert [re.fullmatch(r"Roof (\d+), .*: (\S+) kWh a year per kW\.", text).groups()
+            for text in shown[len(notes):]] == [
+        (str(number), f"{face['yearly_kwh_per_kw']:,}")
+        for number, face in enumerate(design["faces"], 1) if has_figures(design)]
+    assert any("Sun and shade aren't" in text for text in texts) != has_figures(design)
+
+
+def face_notes(design, face, tried, chains, free_inputs, is_met):
     """Returns what the summary and the roof sheet have to say of a face with these chains."""
     capacity, wired = max(tried.values()), sum(chains)
     counts = ", ".join(f"{style} {count}" for style, count in tried.items())
     notes = [f"Panels that fit in each row layout: {counts}."]
+    if has_figures(design) and wired:
+        notes.insert(0, f"Estimated output: {math.floor(output(design, face, wired)):,} kWh a year.")
     if wired < capacity:
         sizes = chain_lengths(design, capacity)
 
@@ -250,7 +295,8 @@ def face_notes(design, tried, chains, free_inputs):
             return sizes and any(n * sizes[0] <= capacity and n * sizes[-1] > wired
                                  for n in range(1, most_chains + 1))
 
-        reason = ("the inverter can't take more power" if can_grow(len(chains) + free_inputs) else
+        enough = "the target is met" if is_met else "the inverter can't take more power"
+        reason = (enough if can_grow(len(chains) + free_inputs) else
                   "the inverter has no free input" if can_grow(capacity) else
                   "chains within the voltage limits can't take more")
         notes.append(f"{panel_count(capacity - wired)} left off, as {reason}.")
@@ -258,14 +304,17 @@ def face_notes(design, tried, chains, free_inputs):
 
 
 def panel_count(count):
-    return "1 panel" if count == 1 else f"{count} panels"
+    return "1 panel" if count == 1 else f"{count:,} panels"
 
 
 def best_chains(design, capacities):
-    """Tries every count of panels on every face, and returns the sizes of each face's chains."""
+    """Tries every count of panels on every face, and returns the sizes of each face's chains.
+
+    It returns them for the design as it is, and then as if it had no target.
+    """
     sizes = chain_lengths(design, max(capacities))
     if not sizes:
-        return [[] for _ in capacities]
+        return [[[] for _ in capacities]] * 2
     inputs = design["inverter"]["inputs"]
     most = design["inverter"]["max_panel_watts"] // design["panel"]["watts"]
 
@@ -276,9 +325,22 @@ def best_chains(design, capacities):
             if count <= inputs and panels // count in sizes:
                 yield [panels // count + (i < panels % count) for i in range(count)]
 
-    allowed = (faces for faces in itertools.product(*map(ways, capacities))
-               if sum(map(len, faces)) <= inputs and sum(map(sum, faces)) <= most)
-    return list(max(allowed, key=lambda faces: (sum(map(sum, faces)), list(map(sum, faces)))))
+    def by_panels(faces):
+        return sum(map(sum, faces)), list(map(sum, faces))
+
+    def by_output(faces):
+        return total_output(design, faces), -sum(map(sum, faces)), list(map(sum, faces))
+
+    def by_fewest(faces):
+        return -sum(map(sum, faces)), total_output(design, faces), list(map(sum, faces))
+
+    allowed = [faces for faces in itertools.product(*map(ways, capacities))
+               if sum(map(len, faces)) <= inputs and sum(map(sum, faces)) <= most]
+    if not has_figures(design):
+        return [max(allowed, key=by_panels)] * 2
+    largest = max(allowed, key=by_output)
+    enough = [faces for faces in allowed if meets_target(design, faces)]
+    return max(enough, key=by_fewest, default=largest), largest
 
 
 def tags(texts):
@@ -324,10 +386,11 @@ def traced_chains(name, panels):
     return sizes
 
 
-def audit(design, best=None):
+def audit(design, best=None, most=None):
     """Returns the number of panels, which is 0 if the program finds no system.
 
-    `best` gives the sizes of each face's chains, where there are too many choices to try.
+    `best` gives the sizes of each face's chains, where there are too many choices to try, and
+    `most` gives those for no target.
     A design that's refused for its rails is added to `refused`, and audited with longer ones.
     """
     with open("design.json", "w") as file:
@@ -335,14 +398,15 @@ def audit(design, best=None):
     run = subprocess.run([os.environ["PROGRAM"], "design.json", "set"], capture_output=True)
 
     layouts_of = functools.cache(lambda face: layouts(design, json.loads(face)))
-    tried = [layouts_of(json.dumps(face)) for face in design["faces"]]
-    best = best or best_chains(design, [max(each.values()) for each in tried])
+    tried = [layouts_of(json.dumps({**face, "yearly_kwh_per_kw": None})) for face in design["faces"]]
+    if not best:
+        best, most = best_chains(design, [max(each.values()) for each in tried])
     if not any(best):
         assert run.returncode == 1 and b"no system is possible" in run.stderr, run.stderr
         return 0
     if run.returncode == 2:
         assert design != with_longest_rails(design) and run.stdout == b"", run.stderr
-        count = audit(with_longest_rails(design), best)
+        count = audit(with_longest_rails(design), best, most)
         at_fault = [i for i in range(len(best)) if would_lack_a_foot(design, i)]
         assert at_fault, "every rail would have had a foot"
         assert re.search(rf"faces\[{at_fault[0]}\]: .* rail_length_mm is too short", run.stderr.decode())
@@ -354,7 +418,9 @@ def audit(design, best=None):
     assert summary.startswith("FOR INSTALLER REVIEW")
     check_all_sheets(len(design["faces"]))
     free_inputs = design["inverter"]["inputs"] - sum(map(len, best))
-    notes = [face_notes(design, each, chains, free_inputs) for each, chains in zip(tried, best)]
+    check_outputs(design, output_notes(design, best, most), summary)
+    notes = [face_notes(design, face, each, chains, free_inputs, meets_target(design, best))
+             for face, each, chains in zip(design["faces"], tried, best)]
     assert re.findall(r"^  (?!Chain)(.*)", summary, re.M) == list(itertools.chain(*notes)), summary
     inputs = itertools.count(1)
     numbered = [{next(inputs): size for size in face} for face in best]
@@ -366,6 +432,7 @@ def audit(design, best=None):
         rects, texts = read_sheet(f"roof-{number}.svg")
         assert traced_chains(f"roof-{number}.svg", rects["panel"]) == numbered[number - 1]
         assert all(note in texts for note in notes[number - 1])
+        assert all(text in notes[number - 1] for text in texts if "kWh" in text)
         assert len(rects["panel"]) == sum(best[number - 1])
         check_clear(face, rects["panel"] + rects["rail"])
         check_support(face, design["mounting"], rects)
@@ -474,13 +541,15 @@ def many_faces_design():
     return design
 
 
-between = random.Random(2).randint
-counts = [audit(random_design(between)) for _ in range(150)]
-assert sum(count > 0 for count in counts) > 100, "too few designs were planned to show much"
-assert sum(audit(odd_design(between)) > 0 for _ in range(40)) > 25
-assert audit(largest_design(between)) > 3000
-assert audit(many_faces_design(), [[10]] * 600 + [[11, 10]] * 142 + [[9, 9]] + [[]] * 457) == 9000
+if __name__ == "__main__":
+    between = random.Random(2).randint
+    counts = [audit(random_design(between)) for _ in range(150)]
+    assert sum(count > 0 for count in counts) > 100, "too few designs were planned to show much"
+    assert sum(audit(odd_design(between)) > 0 for _ in range(40)) > 25
+    assert audit(largest_design(between)) > 3000
+    best = [[10]] * 600 + [[11, 10]] * 142 + [[9, 9]] + [[]] * 457
+    assert audit(many_faces_design(), best) == 9000
 
-refused.clear()
-possible = sum(audit(short_rail_design(between)) > 0 for _ in range(60))
-assert 15 < len(refused) < possible - 15, "too few designs were on each side to show much"
+    refused.clear()
+    possible = sum(audit(short_rail_design(between)) > 0 for _ in range(60))
+    assert 15 < len(refused) < possible - 15, "too few designs were on each side to show much"
