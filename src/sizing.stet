@@ -1,13 +1,49 @@
 // Chooses the chains by what they'd make in a year. Outputs are in watt-hours, which keeps them
 // exact.
+part sizing_proofs
+
 import ./voltage { ChainLengths }
-import ./wiring { Limits, Share }
+import ./wiring { Limits, Share, chains_in, panels_in }
 
 // A face, with the number of panels that fit there and what each of them would make.
 pub data Site { capacity: Size, panel_wh: Size }
 
 // A share for each site, and their totals.
 pub data Choice { shares: List<Share>, panels: Size, wh: Int }
+
+pub spec fn wh_by_site(shares: [Share], sites: [Site]) -> [Int] {
+  range_list(0, min(shares.size, sites.size)).map(i => shares[i].panels * sites[i].panel_wh)
+}
+
+pub spec fn wh_of(shares: [Share], sites: [Site]) -> Int { wh_by_site(shares, sites).sum() }
+
+pub spec fn is_allowed(shares: [Share], sites: [Site], limits: Limits) -> Bool {
+  wiring.is_allowed(shares, sites.map(site => site.capacity), limits)
+}
+
+pub spec fn are_in_fewest_chains(shares: [Share], lengths: ChainLengths) -> Bool {
+  every share in shares {
+    share.chains == 0 or (share.chains - 1) * lengths.longest < share.panels
+  }
+}
+
+// No choice with as many panels makes more, and a tie goes to the sites in their listed order.
+pub spec fn is_best_for_size(shares: [Share], sites: [Site], limits: Limits) -> Bool {
+  is_allowed(shares, sites, limits)
+    and are_in_fewest_chains(shares, limits.lengths)
+    and every other: [Share] {
+      if is_allowed(other, sites, limits) and panels_in(other) == panels_in(shares) {
+        wh_of(other, sites) <= wh_of(shares, sites)
+          and if wh_of(other, sites) == wh_of(shares, sites) { wiring.is_no_better(other, shares) }
+      }
+    }
+}
+
+pub spec fn Choice.is_sound(self, sites: [Site], limits: Limits) -> Bool {
+  is_best_for_size(@shares, sites, limits)
+    and @panels == panels_in(@shares)
+    and @wh == wh_of(@shares, sites)
+}
 
 // The most that some sites can make, and the most panels that the first can have while they do.
 data Best { wh: Int, first: Size }
@@ -22,8 +58,12 @@ fn in_fewest_chains(panels: Size, lengths: ChainLengths) -> Share {
 
 // Tries each number of panels on a site, with the best that the later sites can do with the rest.
 fn best_with(site: Site, later: Table, lengths: ChainLengths, chains: Size, panels: Size) -> Best? {
+  claim is_settled(result, panels + 1, site, later, lengths, chains, panels)
+
   var best: Best? = none
   for first in 0..min(site.capacity, panels) + 1 {
+    invariant is_settled(best, first, site, later, lengths, chains, panels)
+
     share = in_fewest_chains(first, lengths)
     if share.chains > chains or share.chains * lengths.shortest > first { continue }
     rest = later[chains - share.chains][panels - first] else continue
@@ -36,6 +76,8 @@ fn best_with(site: Site, later: Table, lengths: ChainLengths, chains: Size, pane
 }
 
 fn with_site(site: Site, later: Table, limits: Limits) -> Table {
+  claim builds_on(result, site, later, limits)
+
   List.filled_by(limits.chains + 1, chains => {
     List.filled_by(limits.panels + 1, panels => {
       best_with(site, later, limits.lengths, chains, panels)
@@ -45,40 +87,66 @@ fn with_site(site: Site, later: Table, limits: Limits) -> Table {
 
 // Item i is the table for site i and those after it. The last item is that for no sites at all.
 fn tables_from(sites: [Site], limits: Limits) -> List<Table> {
+  claim are_tables(result, sites, limits)
+
   var no_sites = List<Best?>.filled(limits.panels + 1, none)
   no_sites[0] = Best { wh: 0, first: 0 }
 
   var tables = List.filled(sites.size + 1, List.filled(limits.chains + 1, no_sites))
-  for i in reverse 0..sites.size { tables[i] = with_site(sites[i], tables[i + 1], limits) }
+  for i in reverse 0..sites.size {
+    invariant tables.size == sites.size + 1 and is_for_no_sites(tables[sites.size], limits)
+    invariant every j in i..sites.size { builds_on(tables[j], sites[j], tables[j + 1], limits) }
+
+    tables[i] = with_site(sites[i], tables[i + 1], limits)
+  }
+
   tables
 }
 
-// Reads off the shares that the tables have for the sites from `from` on.
-fn best_shares(
-  tables: [Table],
-  from: Size,
-  lengths: ChainLengths,
-  chains: Size,
-  panels: Size,
-) -> List<Share> {
-  if from == tables.size - 1 { return [] }
-  best = tables[from][chains][panels] else panic("the later sites can wire the rest")
+// Reads off the shares that the tables have for their sites.
+fn best_shares(tables: [Table], lengths: ChainLengths, chains: Size, panels: Size) -> List<Share> {
+  claim result.size == tables.size - 1 and follows(result, tables, lengths, chains, panels)
+
+  if tables.size == 1 { return [] }
+  best = tables[0][chains][panels] else panic("the later sites can wire the rest")
   share = in_fewest_chains(best.first, lengths)
-  [share] + best_shares(tables, from + 1, lengths, chains - share.chains, panels - share.panels)
+  [share] + best_shares(tables[1..], lengths, chains - share.chains, panels - share.panels)
 }
 
 // Returns the best choice for each number of panels that can be wired, including none.
 pub fn best_choices(sites: [Site], given: Limits) -> List<Choice> {
   require given.lengths.shortest <= given.lengths.longest
+  claim every choice in result { choice.is_sound(sites, given) }
+  claim every other: [Share] {
+    if is_allowed(other, sites, given) {
+      any choice in result { choice.panels == panels_in(other) }
+    }
+  }
 
   // Every chain has a panel, so any inputs beyond that would only make the tables larger.
   limits = Limits { ..given, chains: min(given.chains, given.panels) }
   tables = tables_from(sites, limits)
   var choices = List<Choice>()
   for panels in 0..limits.panels + 1 {
+    invariant every choice in choices { choice.is_sound(sites, given) }
+    invariant every count in 0..panels {
+      if entry(tables[0], limits.chains, count) is not none {
+        any choice in choices { choice.panels == count }
+      }
+    }
+
     best = tables[0][limits.chains][panels] else continue
-    shares = best_shares(tables, 0, limits.lengths, limits.chains, panels)
+    shares = best_shares(tables, limits.lengths, limits.chains, panels)
+    proof is_best_of_its_size(shares, sites, tables, given, limits, panels)
     choices.push(Choice { shares, panels, wh: best.wh })
+  }
+
+  prove every other: [Share] {
+    if is_allowed(other, sites, given) {
+      entry(tables[0], limits.chains, panels_in(other)) is not none
+    }
+  } by {
+    is_in_tables(other, sites, tables, given, limits)
   }
 
   choices

@@ -69,8 +69,8 @@ spec fn are_reaches(reaches: [List<Int>], capacities: [Size], limits: Limits) ->
     }
 }
 
-spec fn panels_in(shares: [Share]) -> Int { shares.sum(share => share.panels) }
-spec fn chains_in(shares: [Share]) -> Int { shares.sum(share => share.chains) }
+pub spec fn panels_in(shares: [Share]) -> Int { shares.sum(share => share.panels) }
+pub spec fn chains_in(shares: [Share]) -> Int { shares.sum(share => share.chains) }
 
 // No choice gets beyond the reach of the faces from `from` on.
 proof fn within_reach(
