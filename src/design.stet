@@ -84,6 +84,11 @@ fn check_figures(design: Design) {
 }
 
 pub fn parse(source: Str) -> Design {
+  // A figure or a target is never ignored for want of another figure.
+  claim if succeeds and not result.has_figures() {
+    result.target_kwh is none and result.faces.all(face => face.yearly_kwh_per_kw is none)
+  }
+
   design = decode(source)
   for index, face in design.faces {
     if face.stray_zone() is some(zone) {

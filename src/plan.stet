@@ -62,6 +62,8 @@ pub type Plan {
     <= @design.inverter.max_panel_watts
   claim @design.panel.isc <= @design.inverter.max_isc
   claim inputs_count_on(@faces)
+  claim (@estimate is not none) == @design.has_figures()
+  claim if @estimate is some(shown) { shown.describes(@faces.map(each => each.share()), @design) }
 
   // The voltages come from figures that a panel could have, in percent per degree.
   claim -1 <= @design.panel.voc_percent_per_c <= -0.15
@@ -272,6 +274,19 @@ pub fn Plan.new(design: Design) -> Plan {
     }
   }
 
+  // With them, no other choice is better for the target, or for the output.
+  claim if succeeds and design.has_figures() {
+    every other: [Share] {
+      if wiring.is_allowed(other, result.faces.map(each => each.capacity()), limits_of(design)) {
+        estimate.is_no_better(other, result.faces.map(each => each.share()), design)
+      }
+    }
+  }
+
+  claim if succeeds and result.estimate is some(shown) {
+    shown.gives_the_most(design, result.faces.map(each => each.capacity()), limits_of(design))
+  }
+
   // No face's panels would go in fewer chains.
   claim if succeeds {
     every each in result.faces {
@@ -312,6 +327,9 @@ pub fn Plan.new(design: Design) -> Plan {
   var faces = List<FacePlan>(), first_input = 1
   for i, share in shares {
     invariant inputs_count_on(faces) and first_input == 1 + faces.sum(each => each.chains.size)
+    invariant faces.size == i and every j, each in faces { each.share() == shares[j] }
+    invariant first_input == 1 + shares[..i].sum(each => each.chains)
+    invariant faces.sum(each => each.panels.size) == shares[..i].sum(each => each.panels)
 
     var shortfall = wiring.shortfall(capacities[i], share, chains_in_all, limits)
     if shortfall == :power and estimated?.meets_target() == true { shortfall = :target }

@@ -141,7 +141,7 @@ proof fn some_share_will_do(reach: [Int], capacity: Int, later: [Int], left: Lim
 }
 
 // A choice with just one chain, of the shortest length, on this face.
-spec fn one_chain(faces: Int, face: Int, lengths: ChainLengths) -> List<Share> {
+pub spec fn one_chain(faces: Int, face: Int, lengths: ChainLengths) -> List<Share> {
   range_list(0, faces).map(i => if i == face {
     Share { panels: lengths.shortest, chains: 1 }
   } else {
@@ -149,7 +149,7 @@ spec fn one_chain(faces: Int, face: Int, lengths: ChainLengths) -> List<Share> {
   })
 }
 
-proof fn one_chain_is_allowed(capacities: [Size], limits: Limits, face: Int) {
+pub proof fn one_chain_is_allowed(capacities: [Size], limits: Limits, face: Int) {
   spec lengths = limits.lengths
   spec shares = one_chain(capacities.size, face, lengths)
 
@@ -159,7 +159,7 @@ proof fn one_chain_is_allowed(capacities: [Size], limits: Limits, face: Int) {
   claim is_allowed(shares, capacities, limits) and panels_in(shares) > 0
 }
 
-proof fn no_panels_without_chains(shares: [Share], lengths: ChainLengths) {
+pub proof fn no_panels_without_chains(shares: [Share], lengths: ChainLengths) {
   require every share in shares { can_split(share, lengths) }
   claim if panels_in(shares) > 0 { chains_in(shares) > 0 }
 }
