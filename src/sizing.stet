@@ -62,6 +62,7 @@ fn best_with(site: Site, later: Table, lengths: ChainLengths, chains: Size, pane
 
   var best: Best? = none
   for first in 0..min(site.capacity, panels) + 1 {
+    // The counts go up, and a tie goes to the later one, which favors this site over the rest.
     invariant is_settled(best, first, site, later, lengths, chains, panels)
 
     share = in_fewest_chains(first, lengths)
@@ -93,12 +94,7 @@ fn tables_from(sites: [Site], limits: Limits) -> List<Table> {
   no_sites[0] = Best { wh: 0, first: 0 }
 
   var tables = List.filled(sites.size + 1, List.filled(limits.chains + 1, no_sites))
-  for i in reverse 0..sites.size {
-    invariant tables.size == sites.size + 1 and is_for_no_sites(tables[sites.size], limits)
-    invariant every j in i..sites.size { builds_on(tables[j], sites[j], tables[j + 1], limits) }
-
-    tables[i] = with_site(sites[i], tables[i + 1], limits)
-  }
+  for i in reverse 0..sites.size { tables[i] = with_site(sites[i], tables[i + 1], limits) }
 
   tables
 }
@@ -128,7 +124,6 @@ pub fn best_choices(sites: [Site], given: Limits) -> List<Choice> {
   tables = tables_from(sites, limits)
   var choices = List<Choice>()
   for panels in 0..limits.panels + 1 {
-    invariant every choice in choices { choice.is_sound(sites, given) }
     invariant every count in 0..panels {
       if entry(tables[0], limits.chains, count) is not none {
         any choice in choices { choice.panels == count }

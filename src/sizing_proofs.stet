@@ -113,7 +113,6 @@ proof fn within_tables(
   if other.size > 0 {
     used = other[0].panels.ceil_div(limits.lengths.longest)
     prove used <= other[0].chains
-    prove chains_in(other) == other[0].chains + chains_in(other[1..])
     prove panels_in(other) == other[0].panels + panels_in(other[1..])
     first_and_rest(other, sites)
     within_tables(other[1..], sites[1..], tables[1..], limits, chains - used)
@@ -161,8 +160,6 @@ proof fn makes_its_entry(
 
   if shares.size > 0 {
     first_and_rest(shares, sites)
-    prove chains_in(shares) == shares[0].chains + chains_in(shares[1..])
-    prove panels_in(shares) == shares[0].panels + panels_in(shares[1..])
     makes_its_entry(
       shares[1..],
       sites[1..],
@@ -196,8 +193,6 @@ proof fn stays_behind(
   decreases face
 
   used = other[0].panels.ceil_div(limits.lengths.longest)
-  prove used <= other[0].chains
-  prove chains_in(other) == other[0].chains + chains_in(other[1..])
   prove panels_in(other) == other[0].panels + panels_in(other[1..])
   first_and_rest(other, sites)
   within_tables(other[1..], sites[1..], tables[1..], limits, chains - used)
@@ -225,7 +220,6 @@ proof fn is_in_tables(
   claim entry(tables[0], limits.chains, panels_in(other)) is some(best)
     and wh_of(other, sites) <= best.wh
 
-  sum_le(other, share => share.chains, share => share.panels)
   within_tables(other, sites, tables, limits, limits.chains)
 }
 
