@@ -2,8 +2,9 @@
 
 Turns roof measurements and equipment figures into a drawing set that a homeowner can take to solar
 installers. It tries portrait, landscape and mixed rows on each roof face, joins the panels into
-series chains, and places the rails, feet and clamps. All that it writes is marked for an
-installer's review, and isn't for construction.
+series chains, and places the rails, feet and clamps. It can also estimate the yearly output, and
+size the system to what you use. All that it writes is marked for an installer's review, and isn't
+for construction.
 
     stet build
     tmp/main examples/house.json drawings
@@ -27,14 +28,15 @@ Copy [examples/house.json](examples/house.json), and put in your own figures. Di
 millimeters (an inch is 25.4), measured along the roof's surface. As you face a roof from the
 ground, x goes right from the left end of its eave, and y goes up the slope.
 
-**List your best face first,** then your next best, and so on. The program knows nothing of sun or
-shade, and always wires the most panels that it can. Among the ways to wire that many, your first
-face gets as many as it can, then your second, even if that takes more chains. So a later face only
-takes panels from an earlier one when that wires more in all. If you want none on a face, leave it
-out.
+**List your best face first,** then your next best, and so on. Unless you give yearly figures (see
+below), the program knows nothing of sun or shade, and wires the most panels that it can. Among the
+ways to wire that many, your first face gets as many as it can, then your second, even if that takes
+more chains. So a later face only takes panels from an earlier one when that wires more in all. If
+you want none on a face, leave it out.
 
 | Field | Meaning |
 |-|-|
+| `target_kwh` | optional: what you use in a year, a whole number from 1 to 1,000,000. It needs every face's `yearly_kwh_per_kw` |
 | **temperatures** | |
 | `coldest_c` | the record low where you live |
 | `hottest_panel_c` | the hottest that a panel gets, often 35 °C above the record high |
@@ -53,12 +55,33 @@ out.
 | `rail_end_mm` | how far a rail has to reach past its last panel and its last foot |
 | `max_span_mm`, `max_overhang_mm` | the most rail between two feet, and beyond the last one |
 | `panel_gap_mm`, `row_gap_mm` | the gaps between panels in a row, and between rows |
-| **faces** | Best first. Leave out any that's shaded, since sun isn't taken into account. |
+| **faces** | Best first. Without yearly figures, leave out any that's shaded, since sun isn't taken into account. |
 | `name`, `eave_mm`, `slope_mm` | the length of the eave, and the distance straight up the roof to the ridge |
 | `ridge_mm`, `ridge_start_mm` | optional, for a hip or a valley: the ridge's length (0 for a triangle), and the x of its left end if it isn't centered |
 | `rafters` | `first_mm`, the x of the leftmost rafter's center, and `spacing_mm` |
 | `clear_edges_mm` | the width of the clear path along the `eave`, `ridge`, `left` and `right` edges |
 | `obstacles`, `paths` | optional lists of rectangles to keep off. Each has a `name`, the `x_mm` and `y_mm` of its lower left corner, `width_mm`, `height_mm` and an optional `clearance_mm` all around |
+| `yearly_kwh_per_kw` | optional: what 1 kW of panels makes there in a year, shade included, from a solar calculator. It's a whole number from 1 to 3,000. Give it for every face or for none |
+
+## Yearly output
+With `yearly_kwh_per_kw`, a face's output is its panels × `watts` × its figure ÷ 1,000, in kWh.
+**The estimate is only as good as your figures, and it ignores any power that the inverter clips.**
+
+The chains are then chosen by their output, and not to wire the most panels:
+- If your `target_kwh` can be met, you get the fewest panels that meet it, placed to make the most.
+- If it can't, or you give none, you get the most output, from the fewest panels that make it. A
+  target that's missed still gets a set, and exit code 0.
+- A tie goes to the faces in their listed order.
+
+With figures of 1,400 and 1,100 for the example's faces, and a target of 8,000, the summary and the
+parts sheet say:
+
+    Estimated output: 8,505 kWh a year.
+    Target of 8,000 kWh: met. The most possible is 13,446 kWh, from 25 panels.
+
+Each face with panels has its own estimate too. Each is rounded down to a whole kWh, and the total
+from its exact sum. A design with figures can have up to 20 faces, and a `max_panel_watts` that
+covers up to 200 panels.
 
 ## How far you can rely on it
 The proofs are about the plan, given the figures as they were read. They say nothing of a run that
@@ -84,10 +107,19 @@ stops with an internal error.
 - No other stack of rows fits more panels on a face. That takes the program's own figure for how
   many fit in one row at a given height, which is only tested. A row keeps its height across the
   whole face, so an installer who staggers panels around a path or a vent may fit more.
-- Given how many fit on each face, no other choice of chains wires more panels. No choice that wires
-  as many puts more on a face without taking some from a face listed before it. Each face's panels
-  are in the fewest chains that can hold them, and those differ by one panel at most. The search
-  never runs out of choices to try.
+- Without yearly figures, and given how many fit on each face, no other choice of chains wires more
+  panels. No choice that wires as many puts more on a face without taking some from a face listed
+  before it. That search never runs out of choices to try.
+- With figures, and given how many fit on each face, a target that can be met is met, and no choice
+  of chains meets it with fewer panels. With no target, or one that can't be met, no choice makes
+  more, or as much with fewer panels. Either way, no choice with as many panels makes more, and a
+  tie goes to the faces in their listed order.
+- The outputs that are worked out for you to read are the plan's by your figures, rounded down to a
+  whole kWh. The target counts as met just when the exact output reaches it, and a shortfall is the
+  target less the rounded output. "The most possible" is the most that any choice makes, and the
+  fewest panels that make it.
+- Each face's panels are in the fewest chains that can hold them, and those differ by one panel at
+  most.
 - "No system is possible" is only said if no face has room, by the same figure, for one chain that
   the inverter can take.
 
@@ -111,7 +143,8 @@ program writes files in no other way.
 
 **Only tested**
 - The sheets and the summary show the plan correctly: where things are, the measurements, each
-  chain's number, size and voltages, and why panels were left off. all.html has every sheet.
+  chain's number, size and voltages, and why panels were left off. They print the same outputs,
+  which are the ones that were worked out. all.html has every sheet.
 - A design is only refused for its rails if a line under its panels fails the check, and so never in
   place of "no system is possible". The message names the first face with such a line.
 - Reading the input, telling an earlier set from your own files, and replacing the folder whole or
@@ -120,3 +153,5 @@ program writes files in no other way.
 test/audit.py runs the built program on 250 random designs and two very large ones. It works out
 from each design how many panels fit, the best chains and their voltages, and holds the files to
 those. For the design with 1,200 faces, the best chains were worked out by hand.
+test/audit_output.py does the same for 80 designs with yearly figures, and for one with 20 faces and
+power for 200 panels, whose chains were also worked out by hand.
