@@ -1,7 +1,10 @@
 # Notes
 
 ## Open questions
-None.
+- **What should `whole_rows` do when the nearest row end would break rule 4?** Three rows of 7
+  would become chains of 14 and 7, where the example's inverter takes 13 at most. The ticket doesn't
+  mention voltage, so rule 4 wins: they stay 11 and 10, and I'm told that the first ends in mid-row.
+  A third chain would avoid that, but the ticket says that the number of chains stays.
 
 ## Rules that must always hold
 1. No panel or rail covers an obstacle or a clear path, or hangs over the edge of my roof.
@@ -22,6 +25,8 @@ None.
     None makes as much with fewer panels.
 13. The summary and the sheets show the same outputs, and never more than the plan makes by my
     figures.
+14. `whole_rows` never moves, adds or removes a panel or any hardware, and never changes an output.
+15. On a face that has `whole_rows`, every chain ends where a row ends, or I'm told that it doesn't.
 
 ## Other rules that a user would notice
 - The set has one inverter, with one chain on each input. Panels that it can't take are left off,
@@ -37,7 +42,13 @@ None.
 - A face uses portrait rows if they hold all the panels that get wired there, or else landscape
   rows, and mixed rows only if neither does.
 - A chain stays on one face, and snakes along the rows from the lower left. A face has the fewest
-  chains that can hold its panels, and they differ in length by one panel at most.
+  chains that can hold its panels. Without `whole_rows`, they differ in length by one panel at most.
+- With `whole_rows`, each break between those chains moves in turn to the nearest row end that's
+  strictly between the breaks on either side, or to the earlier of two. If there's none, it stays.
+- If a face's chains would then break rule 4, that face starts again from its even chains, and a
+  break only considers row ends that keep the chains on both sides of it within the limits. Only the
+  finished chains decide this, so one may be too long or too short between two moves.
+- A `whole_rows` that's null is refused, like any other value but true and false.
 - Panels that can't be wired come off the shortest runs first, and the highest of those.
 - A face with no panels still gets a drawing.
 - Each run of panels has two level rails, a quarter of the way in from its top and bottom. A rail is
