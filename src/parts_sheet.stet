@@ -25,7 +25,8 @@ fn add_sun_note(edit page: Sheet, number: Int, design: Design) {
   )
   for index, face in design.faces {
     page.paragraph(
-      "Roof {index + 1}, {face.name}: {face.figure().with_commas()} kWh a year per kW."
+      "Roof {index + 1}, {face.name}: {face.figure().with_commas()} kWh a year per kW.",
+      indent: 24,
     )
   }
 }
@@ -45,7 +46,9 @@ fn add_row(edit page: Sheet, total: Str, item: Str, details: [Text]) {
 pub fn draw(planned: Plan) -> Sheet {
   var page = Sheet(planned.design.title, "Parts list")
   page.heading(summary.system_size(planned))
-  for note in summary.output_notes(planned) { page.paragraph(note) }
+  notes = summary.output_notes(planned)
+  for note in notes { page.paragraph(note) }
+  if not notes.is_empty() { page.advance(line_height) }
   for line in parts.lines(planned) {
     var details: List<Text> = [line.description]
     if line.by_face.size > 1 {

@@ -27,3 +27,26 @@ test "without figures, the sheet says that sun isn't taken into account" {
   expect svg.contains(">6. Sun and shade") and svg.contains(">7. Add cable")
   expect not svg.contains("kWh")
 }
+
+// Returns the x and the baseline of the first label that starts with this text.
+fn place(svg: Str, text: Str) -> (Int, Int) {
+  tag = svg.lines().first_where(line => line.contains(">{text}")) else panic("there's no {text}")
+  [_, x, _, y, ..] = tag.split('"').list() else panic("a label starts with its x and y")
+  (x.to_int() else panic("x is a number"), y.to_int() else panic("y is a number"))
+}
+
+fn drop_to_list(svg: Str, text: Str) -> Int { place(svg, "Panels<").1 - place(svg, text).1 }
+
+test "a blank line parts the output from the list, and only if there's an output" {
+  expect drop_to_list(drawn(with_figures()), "Estimated output") == 22 + line_height
+  expect drop_to_list(drawn(with_figures(8_000)), "Target of") == 22 + line_height
+  expect drop_to_list(drawn(house()), "25 panels") == 30
+}
+
+test "each face's figure is indented under its note, and so is the rest of a long one" {
+  var given = with_figures()
+  given.faces[1].name = "{"West ".repeat(24)}Garage"
+  svg = drawn(given)
+  expect place(svg, each("Roof 1, ", "Roof 2, ", "Garage: ")).0 == margin + 24
+  expect place(svg, "6. Check").0 == margin and place(svg, "7. Add").0 == margin
+}

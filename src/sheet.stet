@@ -80,9 +80,9 @@ pub fn Sheet.heading(edit self, text: Str) {
   @advance(43)
 }
 
-pub fn Sheet.paragraph(edit self, text: Str, font: Font = Font {}) {
+pub fn Sheet.paragraph(edit self, text: Str, font: Font = Font {}, indent: Int = 0) {
   for each in wrap(text, line_columns) {
-    @add(label(margin, @y + 14, each, font))
+    @add(label(margin + indent, @y + 14, each, font))
     @advance(line_height)
   }
 }
