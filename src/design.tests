@@ -124,3 +124,18 @@ test "only a design with figures is limited to 20 faces and 200 panels" {
     == "inverter.max_panel_watts: in a design with yearly_kwh_per_kw, it can cover up to 200 panels"
   expect verdict(sized(house(), 21, 201 * 405)) == "accepted"
 }
+
+test "whole_rows is true or false, and false if it's left out" {
+  expect house().faces.map(face => face.whole_rows) == [false, false]
+
+  (name, field) = (`"South",`, `"South", "whole_rows":`)
+  expect parse(house_json.replace(name, "{field} false,")) == house()
+  expect parse(house_json.replace(name, "{field} true,")).faces.map(face => face.whole_rows)
+    == [true, false]
+
+  expect complaint(name, "{field} null,") == "faces[0].whole_rows: line 34: is null"
+
+  other = each("0", "1", `"true"`, `"yes"`, "[]")
+  expect complaint(name, "{field} {other},")
+    == "faces[0].whole_rows: line 34: must be true or false"
+}

@@ -5,7 +5,7 @@ import server/scenarios {
 }
 import ./design { Design }
 import ./roof { ClearEdges, Face, Rafters }
-import ./samples { house_json, with_figures }
+import ./samples { grid, house_json, with_figures, with_grids }
 import ./units { Volts }
 
 fn with_design(text: Str, scene: fn()) {
@@ -689,4 +689,36 @@ test "figures and a target still give exit code 1 where no system is possible" w
       stderr: "solarset: no system is possible: a chain needs 5 panels on one face, but no face has room for more than 4\n",
     }
   })
+}
+
+test "a whole_rows that isn't true or false is refused" with scenarios {
+  expect_refusal(
+    house_json.replace(`"West hip",`, `"West hip", "whole_rows": "yes",`),
+    "faces[1].whole_rows: line 45: must be true or false",
+  )
+}
+
+test "chains that end in mid-row are named, on a face with whole_rows" with scenarios {
+  given = with_grids([grid("Porch", 1, 16, whole_rows: false), grid("Barn", 2, 20)])
+  expect_summary(json.encode(given), """
+    FOR INSTALLER REVIEW - NOT FOR CONSTRUCTION
+    Rows: 56 panels in 6 chains, 22,680 W
+
+    Porch: 16 panels in portrait rows
+      Panels that fit in each row layout: portrait 16.
+      Chain 1: 8 panels, from 210.28 V hot to 332.16 V cold.
+      Chain 2: 8 panels, from 210.28 V hot to 332.16 V cold.
+
+    Barn: 40 panels in portrait rows
+      Panels that fit in each row layout: portrait 40.
+      Chain 3 ends partway along a row.
+      Chain 5 ends partway along a row.
+      Chain 3: 10 panels, from 262.86 V hot to 415.19 V cold.
+      Chain 4: 10 panels, from 262.86 V hot to 415.19 V cold.
+      Chain 5: 10 panels, from 262.86 V hot to 415.19 V cold.
+      Chain 6: 10 panels, from 262.86 V hot to 415.19 V cold.
+
+    Wrote roof-1.svg, roof-2.svg, wiring.svg, parts.svg, parts.csv, all.html.
+
+    """)
 }

@@ -57,6 +57,7 @@ pub data Face {
   obstacles: List<Zone> = [],
   paths: List<Zone> = [],
   yearly_kwh_per_kw: KwhPerKw? = none,
+  whole_rows: Bool = false,  // whether its chains should end where a row ends
 } where eave_mm > 0 or (ridge_mm else 0) > 0, "needs an eave or a ridge that's longer than 0"
 
 // Only for a design that has yearly figures.

@@ -1,4 +1,4 @@
-import ./samples { house, with_figures }
+import ./samples { grid, house, with_figures, with_grids }
 
 fn drawn(index: Size) -> Text { draw(Plan(house()), index).svg(1, 1).xml() }
 
@@ -30,4 +30,13 @@ test "a face shows its output if it has a figure and panels" {
   given.inverter.inputs = 1
   expect draw(Plan(given), 0).svg(1, 1).xml().contains(">Estimated output: 7,371 kWh a year.<")
   expect not draw(Plan(given), 1).svg(1, 1).xml().contains("kWh")
+}
+
+test "a face with whole_rows names its chains that end in mid-row" {
+  planned = Plan(with_grids([grid("Porch", 1, 16, whole_rows: false), grid("Barn", 2, 20)]))
+  expect not draw(planned, 0).svg(1, 1).xml().contains("partway")
+
+  svg = draw(planned, 1).svg(1, 1).xml()
+  expect svg.count("partway") == 2
+  expect svg.contains(">Chain {each(3, 5)} ends partway along a row.<")
 }

@@ -71,3 +71,18 @@ pub fn SampleFace.face(self) -> Face {
     paths: if @path is some(path) { [path.zone()] } else { [] },
   }
 }
+
+// A face with room for these rows of upright panels.
+pub fn grid(name: Str, rows: Int, columns: Int, whole_rows: Bool = true) -> Face {
+  rafters = Rafters { first_mm: 100, spacing_mm: 400 }
+  Face { ..bare_face(700 + 1_154 * columns, 100 + 1_742 * rows), name, rafters, whole_rows }
+}
+
+// The example's equipment, whose chains have 5 to 13 panels, with six inputs and no landscape rows.
+pub fn with_grids(faces: List<Face>) -> Design {
+  var given = Design { ..house(), title: "Rows", faces }
+  given.panel.allows_landscape = false
+  given.inverter.inputs = 6
+  given.inverter.max_panel_watts = 25_000
+  given
+}

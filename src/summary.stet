@@ -1,6 +1,7 @@
 // Sentences that describe a plan, for the terminal and the sheets.
 import ./estimate { Target }
 import ./plan { Plan }
+import ./rows { is_row_end }
 import ./units { panel_count }
 import ./voltage
 
@@ -45,6 +46,12 @@ pub fn face_notes(planned: Plan, face: Size) -> List<Text> {
   notes.push("Panels that fit in each row layout: {tried}.")
   if each.shortfall is some(shortfall) {
     notes.push("{panel_count(each.capacity() - each.panels.size)} left off, as {shortfall.reason}.")
+  }
+
+  for index, chain in each.chains {
+    if each.face.whole_rows and not is_row_end(each.panels, chain.end()) {
+      notes.push("Chain {each.input(index)} ends partway along a row.")
+    }
   }
 
   notes

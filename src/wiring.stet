@@ -205,6 +205,9 @@ pub fn share_out(capacities: [Size], limits: Limits) -> List<Share> {
 // The panels of a face are listed in wiring order, and a chain is `size` of them in a row.
 pub data Chain { first: Size, size: Size }
 
+// The number of panels up to and including its last.
+pub fn Chain.end(self) -> Int { @first + @size }
+
 pub spec fn has_each_panel_once(chains: [Chain], panels: Int) -> Bool {
   chains.all(chain => chain.first + chain.size <= panels) and every panel in 0..panels {
     chains.count(chain => chain.first <= panel < chain.first + chain.size) == 1
