@@ -8,6 +8,7 @@ import ./geometry { Rect }
 import ./layout { Layout, Style }
 import ./racking { Hardware, Run }
 import ./roof { Face }
+import ./rows { align }
 import ./units { Amps, panel_count }
 import ./voltage { ChainLengths }
 import ./wiring { Chain, Limits, Share, Shortfall }
@@ -29,7 +30,8 @@ pub type FacePlan {
     every j in 0..i { not @panels[i].overlaps(@panels[j]) }
   }
   claim is_permutation(@panels, @runs.flat_map(run => run.panels))
-  claim wiring.has_each_panel_once(@chains, @panels.size) and wiring.are_even(@chains)
+  claim wiring.has_each_panel_once(@chains, @panels.size)
+  claim @face.whole_rows or wiring.are_even(@chains)
 
 spec fn FacePlan.is_mounted(self, mounting: Mounting) -> Bool {
   @hardware.stands_on(@face.rafters, mounting)
@@ -221,13 +223,14 @@ fn plan_face(
     panic("the layout search proposed a layout that breaks the rules")
   }
 
+  even = wiring.split(share, lengths)
   FacePlan {
     face,
     tried: copy tried,
     style: chosen.style,
     runs,
     panels: placed,
-    chains: wiring.split(share, lengths),
+    chains: if face.whole_rows { align(even, placed, lengths) } else { even },
     first_input,
     hardware,
     shortfall,

@@ -133,3 +133,32 @@ test "the target only takes the place of the inverter's power as a reason, and o
   given.inverter.max_panel_watts = 15 * 405
   expect Plan(given).faces.map(face => face.shortfall) == [:power, :power]
 }
+
+fn small_parts(hardware: Hardware) -> List<List<geometry.Point>> {
+  [hardware.feet, hardware.splices, hardware.mid_clamps, hardware.end_clamps]
+}
+
+test "whole_rows changes nothing in a plan but where its chains end" (
+  faces: [SampleFace; 2],
+  target_kwh: design.TargetKwh?,
+) {
+  var given = with_figures(target_kwh.map(kwh => 1 + kwh % 30_000))
+  for i, sample in faces {
+    given.faces[i] = Face { ..sample.face(), yearly_kwh_per_kw: given.faces[i].yearly_kwh_per_kw }
+  }
+
+  given.panel = Panel { ..given.panel, length_mm: 1_200, width_mm: 600 }
+  before = Plan(given) catch NoPlan(_) { return }
+  for edit face in given.faces { face.whole_rows = true }
+  after = Plan(given)
+
+  expect after.estimate == before.estimate
+  for i, moved in after.faces {
+    even = before.faces[i]
+    expect (moved.panels, moved.runs) == (even.panels, even.runs)
+    expect moved.hardware.rails == even.hardware.rails
+    expect small_parts(moved.hardware) == small_parts(even.hardware)
+    expect (moved.style, moved.shortfall) == (even.style, even.shortfall)
+    expect (moved.first_input, moved.chains.size) == (even.first_input, even.chains.size)
+  }
+}
