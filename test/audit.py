@@ -20,6 +20,7 @@ HOUSE = os.path.join(os.path.dirname(__file__), "..", "examples", "house.json")
 ITEMS = {"panel": "Panels", "rail": "Rails", "mid_clamp": "Mid clamps",
          "end_clamp": "End clamps", "foot": "Feet", "splice": "Splices"}
 refused = []
+outcomes = collections.Counter()  # what the nearest row ends did to each face with whole_rows
 
 
 def house():
@@ -343,6 +344,43 @@ def best_chains(design, capacities):
     return max(enough, key=by_fewest, default=largest), largest
 
 
+def drawn_row_ends(number):
+    """Returns how many panels a roof sheet has up to the end of each row, from the eave up."""
+    rects, _ = read_sheet(f"roof-{number}.svg")
+    rows = collections.Counter(bottom for _, bottom, _, _ in rects["panel"])
+    return list(itertools.accumulate(rows[bottom] for bottom in sorted(rows)))
+
+
+def moved_to_row_ends(chains, ends, may_have=lambda size: True):
+    """Returns the sizes of the chains once each break has moved, to where `may_have` lets it."""
+    breaks = [0, *itertools.accumulate(chains)]
+    for i in range(1, len(chains)):
+        before, at, after = breaks[i - 1:i + 2]
+        usable = [end for end in ends
+                  if before < end < after and may_have(end - before) and may_have(after - end)]
+        breaks[i] = min(usable, key=lambda end: (abs(end - at), end), default=at)
+    return [end - start for start, end in zip(breaks, breaks[1:])]
+
+
+def with_whole_rows(design, even):
+    """Returns each face's chains after any whole_rows, and its lines for those that end in mid-row."""
+    faces, notes = [], []
+    for number, (face, chains) in enumerate(zip(design["faces"], even), 1):
+        partway = []
+        if face.get("whole_rows"):
+            ends, is_safe = drawn_row_ends(number), functools.partial(is_within_limits, design)
+            nearest = moved_to_row_ends(chains, ends)
+            outcomes["unsafe" if not all(map(is_safe, nearest)) else
+                     "moved" if nearest != chains else "stayed"] += 1
+            chains = nearest if all(map(is_safe, nearest)) else moved_to_row_ends(chains, ends, is_safe)
+            numbered = enumerate(itertools.accumulate(chains), 1 + sum(map(len, faces)))
+            partway = [f"Chain {chain} ends partway along a row."
+                       for chain, end in numbered if end not in ends]
+        faces.append(chains)
+        notes.append(partway)
+    return faces, notes
+
+
 def tags(texts):
     """Returns a sheet's panel tags, such as 2.7 for the seventh panel of chain 2."""
     return [text for text in texts if re.fullmatch(r"\d+\.\d+", text)]
@@ -419,9 +457,10 @@ def audit(design, best=None, most=None):
     check_all_sheets(len(design["faces"]))
     free_inputs = design["inverter"]["inputs"] - sum(map(len, best))
     check_outputs(design, output_notes(design, best, most), summary)
-    notes = [face_notes(design, face, each, chains, free_inputs, meets_target(design, best))
-             for face, each, chains in zip(design["faces"], tried, best)]
-    assert re.findall(r"^  (?!Chain)(.*)", summary, re.M) == list(itertools.chain(*notes)), summary
+    best, partway = with_whole_rows(design, best)
+    notes = [face_notes(design, face, each, chains, free_inputs, meets_target(design, best)) + lines
+             for face, each, chains, lines in zip(design["faces"], tried, best, partway)]
+    assert re.findall(r"^  (?!Chain \d+:)(.*)", summary, re.M) == list(itertools.chain(*notes)), summary
     inputs = itertools.count(1)
     numbered = [{next(inputs): size for size in face} for face in best]
     assert [[(int(number), int(size)) for number, size in re.findall(r"Chain (\d+): (\d+)", face)]
@@ -433,6 +472,7 @@ def audit(design, best=None, most=None):
         assert traced_chains(f"roof-{number}.svg", rects["panel"]) == numbered[number - 1]
         assert all(note in texts for note in notes[number - 1])
         assert all(text in notes[number - 1] for text in texts if "kWh" in text)
+        assert [text for text in texts if "partway" in text] == partway[number - 1]
         assert len(rects["panel"]) == sum(best[number - 1])
         check_clear(face, rects["panel"] + rects["rail"])
         check_support(face, design["mounting"], rects)
