@@ -8,7 +8,7 @@ import ./geometry { Rect }
 import ./layout { Layout, Style }
 import ./racking { Hardware, Run }
 import ./roof { Face }
-import ./rows { align }
+import ./rows { align, are_aligned, go_upward }
 import ./units { Amps, panel_count }
 import ./voltage { ChainLengths }
 import ./wiring { Chain, Limits, Share, Shortfall }
@@ -31,12 +31,20 @@ pub type FacePlan {
   }
   claim is_permutation(@panels, @runs.flat_map(run => run.panels))
   claim wiring.has_each_panel_once(@chains, @panels.size)
+  claim go_upward(@panels) and wiring.are_end_to_end(@chains, @panels.size)
   claim @face.whole_rows or wiring.are_even(@chains)
 
 spec fn FacePlan.is_mounted(self, mounting: Mounting) -> Bool {
   @hardware.stands_on(@face.rafters, mounting)
     and every panel in @panels { @hardware.carries(panel) }
     and @hardware.has_clamps_for(@panels.size)
+}
+
+spec fn FacePlan.keeps_whole_rows(self, lengths: ChainLengths) -> Bool {
+  if @face.whole_rows {
+    wiring.can_split(@share(), lengths)
+      and are_aligned(@chains, wiring.split(@share(), lengths), @panels, lengths)
+  }
 }
 
 // The inverter's input for one of the chains, which is also that chain's number on every sheet.
@@ -164,8 +172,11 @@ fn are_apart(areas: [Rect]) -> Bool {
     }
   }
 
+  claim if result { go_upward(areas) }
+
   var level_from = 0
   for i, area in areas {
+    invariant go_upward(areas[..i])
     invariant every j in 0..level_from { areas[j].top <= areas[i - 1].bottom }
 
     if i > 0 and area.bottom < areas[i - 1].bottom { return false }
@@ -206,6 +217,7 @@ fn plan_face(
     every chain in result.chains { lengths.shortest <= chain.size <= lengths.longest }
   }
 
+  claim if succeeds { result.keeps_whole_rows(lengths) }
   claim if fails { racking.may_miss_rafters(face.rafters, design.mounting) }
 
   chosen = tried.first_where(each => each.capacity() >= share.panels)
@@ -296,6 +308,11 @@ pub fn Plan.new(design: Design) -> Plan {
       each.chains.is_empty()
         or (each.chains.size - 1) * limits_of(design).lengths.longest < each.panels.size
     }
+  }
+
+  // A face with whole_rows has its even chains, with their breaks moved to the ends of its rows.
+  claim if succeeds {
+    every each in result.faces { each.keeps_whole_rows(limits_of(design).lengths) }
   }
 
   // Rails are only refused for a face where they're short beside its rafters or the overhang.

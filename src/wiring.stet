@@ -214,6 +214,20 @@ pub spec fn has_each_panel_once(chains: [Chain], panels: Int) -> Bool {
   }
 }
 
+// Each chain has panels and starts where the one before it stops, and together they have them all.
+pub spec fn are_end_to_end(chains: [Chain], panels: Int) -> Bool {
+  if chains.is_empty() { return panels == 0 }
+  last = chains[chains.size - 1]
+  chains[0].first == 0
+    and last.first + last.size == panels
+    and every chain in chains { chain.size > 0 }
+    and every i in 1..chains.size { chains[i].first == chains[i - 1].first + chains[i - 1].size }
+}
+
+pub spec fn are_within(chains: [Chain], lengths: ChainLengths) -> Bool {
+  every chain in chains { lengths.shortest <= chain.size <= lengths.longest }
+}
+
 pub spec fn are_even(chains: [Chain]) -> Bool {
   every chain in chains {
     every other in chains { chain.size <= other.size + 1 }
@@ -225,7 +239,7 @@ pub fn split(share: Share, lengths: ChainLengths) -> List<Chain> {
   proved require can_split(share, lengths)
   claim result.size == share.chains and has_each_panel_once(result, share.panels)
   claim every chain in result { lengths.shortest <= chain.size <= lengths.longest }
-  claim are_even(result)
+  claim are_even(result) and are_end_to_end(result, share.panels)
 
   spec least = share.panels / max(share.chains, 1)
   var chains = List<Chain>(), first = 0
@@ -234,7 +248,7 @@ pub fn split(share: Share, lengths: ChainLengths) -> List<Chain> {
       Share { panels: share.panels - first, chains: share.chains - made },
       lengths,
     )
-    invariant has_each_panel_once(chains, first)
+    invariant has_each_panel_once(chains, first) and are_end_to_end(chains, first)
     invariant (share.chains - made) * least
       <= share.panels - first
       <= (share.chains - made) * (least + 1)
