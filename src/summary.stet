@@ -1,7 +1,7 @@
 // Sentences that describe a plan, for the terminal and the sheets.
 import ./estimate { Target }
-import ./plan { Plan }
-import ./rows { is_row_end }
+import ./plan { FacePlan, Plan }
+import ./rows { ends_a_row, is_row_end }
 import ./units { panel_count }
 import ./voltage
 
@@ -35,7 +35,34 @@ pub fn output_notes(planned: Plan) -> List<Text> {
   notes
 }
 
+// The numbers of the chains that were asked to end where a row ends, and don't.
+fn partway_chains(each: FacePlan) -> List<Int> {
+  claim every index, chain in each.chains {
+    result.has(each.input(index))
+      == (each.face.whole_rows and not ends_a_row(each.panels, chain.first + chain.size))
+  }
+
+  var inputs = List<Int>()
+  for index, chain in each.chains {
+    if each.face.whole_rows and not is_row_end(each.panels, chain.end()) {
+      inputs.push(each.input(index))
+    }
+  }
+
+  inputs
+}
+
+fn partway_line(input: Int) -> Text { "Chain {input} ends partway along a row." }
+
 pub fn face_notes(planned: Plan, face: Size) -> List<Text> {
+  // With whole_rows, every chain ends where a row ends, or a note says that it doesn't.
+  spec shown = planned.faces[face]
+  claim every index, chain in shown.chains {
+    if shown.face.whole_rows and not ends_a_row(shown.panels, chain.first + chain.size) {
+      result.has(partway_line(shown.input(index)))
+    }
+  }
+
   each = planned.faces[face]
   var notes = List<Text>()
   if planned.estimate is some(estimate) and not each.panels.is_empty() {
@@ -48,13 +75,7 @@ pub fn face_notes(planned: Plan, face: Size) -> List<Text> {
     notes.push("{panel_count(each.capacity() - each.panels.size)} left off, as {shortfall.reason}.")
   }
 
-  for index, chain in each.chains {
-    if each.face.whole_rows and not is_row_end(each.panels, chain.end()) {
-      notes.push("Chain {each.input(index)} ends partway along a row.")
-    }
-  }
-
-  notes
+  notes + partway_chains(each).map(input => partway_line(input))
 }
 
 pub fn lines(planned: Plan) -> List<Text> {
