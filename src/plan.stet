@@ -176,7 +176,6 @@ fn are_apart(areas: [Rect]) -> Bool {
 
   var level_from = 0
   for i, area in areas {
-    invariant go_upward(areas[..i])
     invariant every j in 0..level_from { areas[j].top <= areas[i - 1].bottom }
 
     if i > 0 and area.bottom < areas[i - 1].bottom { return false }

@@ -129,6 +129,7 @@ fn move_breaks(chains: [Chain], panels: [Rect], lengths: ChainLengths?) -> List<
       is_moved(moved[j].end(), moved[j].first, chains[j], chains[j + 1], panels, lengths)
     }
 
+    // A move leaves the next chain safe too, so its break can always stay where it is.
     invariant if lengths is some(safe) and are_within(chains, safe) {
       are_within(moved, safe) and (i == chains.size or allows(lengths, chains[i].end() - first))
     }
