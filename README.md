@@ -62,6 +62,26 @@ you want none on a face, leave it out.
 | `clear_edges_mm` | the width of the clear path along the `eave`, `ridge`, `left` and `right` edges |
 | `obstacles`, `paths` | optional lists of rectangles to keep off. Each has a `name`, the `x_mm` and `y_mm` of its lower left corner, `width_mm`, `height_mm` and an optional `clearance_mm` all around |
 | `yearly_kwh_per_kw` | optional: what 1 kW of panels makes there in a year, shade included, from a solar calculator. It's a whole number from 1 to 3,000. Give it for every face or for none |
+| `whole_rows` | optional, `true` or `false` (the default). Make it `true` to have this face's chains end where a row ends |
+
+## Ending chains where a row ends
+A face's chains are as even as they can be, so two of them often share a row. With `whole_rows`,
+rows of 5, 5, 4 and 2 are wired as 10 and 6, and not as 8 and 8. The panels, the hardware, the
+outputs, the wiring order and the number of chains all stay the same.
+
+A row is all of a face's panels at one height, even if a path or an obstacle splits it. A break is
+where one chain stops and the next starts. The breaks are taken in wiring order, and each moves to
+the nearest end of a row, counted in panels, or to the earlier of two. It has to stay strictly
+between the breaks on either side, or the face's start and end. If no row ends there, it stays.
+
+**Your inverter's voltage limits come first.** If those moves would leave a chain too long or too
+short, that face starts again, and each break only considers row ends that keep both its chains
+within the limits. So with the example's equipment, three rows of 7 stay as 11 and 10, since 14
+panels would be over the limit when cold.
+
+For each chain on the face that still ends in mid-row, the summary and the roof sheet say:
+
+    Chain 3 ends partway along a row.
 
 ## Yearly output
 With `yearly_kwh_per_kw`, a face's output is its panels × `watts` × its figure ÷ 1,000, in kWh.
@@ -118,8 +138,12 @@ stops with an internal error.
   whole kWh. The target counts as met just when the exact output reaches it, and a shortfall is the
   target less the rounded output. "The most possible" is the most that any choice makes, and the
   fewest panels that make it.
-- Each face's panels are in the fewest chains that can hold them, and those differ by one panel at
-  most.
+- Each face's panels are in the fewest chains that can hold them. Without `whole_rows`, those
+  differ by one panel at most.
+- With `whole_rows`, a face's breaks are those of its even chains, moved as described above. The
+  voltage limits only change that where the finished chains would break them.
+- On such a face, each chain ends where a row ends, or the face's notes have a line for it. That
+  the summary and the roof sheet print those lines, and no others like them, is only tested.
 - "No system is possible" is only said if no face has room, by the same figure, for one chain that
   the inverter can take.
 
@@ -145,6 +169,7 @@ program writes files in no other way.
 - The sheets and the summary show the plan correctly: where things are, the measurements, each
   chain's number, size and voltages, and why panels were left off. They print the same outputs,
   which are the ones that were worked out. all.html has every sheet.
+- A design has the same panels, hardware and outputs with `whole_rows` as without it.
 - A design is only refused for its rails if a line under its panels fails the check, and so never in
   place of "no system is possible". The message names the first face with such a line.
 - Reading the input, telling an earlier set from your own files, and replacing the folder whole or
@@ -154,4 +179,6 @@ test/audit.py runs the built program on 250 random designs and two very large on
 from each design how many panels fit, the best chains and their voltages, and holds the files to
 those. For the design with 1,200 faces, the best chains were worked out by hand.
 test/audit_output.py does the same for 80 designs with yearly figures, and for one with 20 faces and
-power for 200 panels, whose chains were also worked out by hand.
+power for 200 panels, whose chains were also worked out by hand. test/audit_rows.py does it for 100
+designs with and without `whole_rows`, and for a very large one with it. It takes their rows from
+the roof sheets.
