@@ -104,71 +104,77 @@ from its exact sum. A design with figures can have up to 20 faces, and a `max_pa
 covers up to 200 panels.
 
 ## How far you can rely on it
-The proofs are about the plan, given the figures as they were read. They say nothing of a run that
+The proofs are about the plan that the program works out from your figures. Reading those figures
+and showing the plan are only tested, apart from the checks below. Nothing is proved of a run that
 stops with an internal error.
 
-**Proved, for every plan**
+### Proved, for every plan
+**Wiring**
+- Every panel belongs to exactly one chain, and every chain has an input of the inverter to itself.
 - Each chain's open-circuit voltage is within the inverter's maximum, and its working voltage is
   within the tracking range, at both temperature extremes and between them. That takes voltage to
   change in a straight line with temperature, as data sheets do.
 - Both temperature coefficients are from -1 to -0.15.
-- The voltages that are worked out for an installer to read are those ones, rounded to 0.01 V. They
-  meet the limits just when the exact ones do.
-- Every panel belongs to exactly one chain, and every chain has an input of the inverter to itself.
-  There's no more power or current than the inverter takes.
-- Every panel has the data sheet's size, and only lies sideways if it's allowed to.
-- Every rail and every foot is part of an unbroken line of rails. Each line has at least two feet,
-  all on rafters, within the span and overhang limits, and no rail is longer than those that are
-  sold.
-- No piece of a spliced line is a stub, 100 mm or more short of half a rail.
-- Every panel lies on two lines. There are enough clamps to hold each panel at four points, and a
-  splice for each joint. Where the lines cross a panel, and where the clamps and splices go, is only
-  tested.
-- No other stack of rows fits more panels on a face. That takes the program's own figure for how
-  many fit in one row at a given height, which is only tested. A row keeps its height across the
-  whole face, so an installer who staggers panels around a path or a vent may fit more.
-- Without yearly figures, and given how many fit on each face, no other choice of chains wires more
-  panels. No choice that wires as many puts more on a face without taking some from a face listed
-  before it. That search never runs out of choices to try.
-- With figures, and given how many fit on each face, a target that can be met is met, and no choice
-  of chains meets it with fewer panels. With no target, or one that can't be met, no choice makes
-  more, or as much with fewer panels. Either way, no choice with as many panels makes more, and a
-  tie goes to the faces in their listed order.
-- The outputs that are worked out for you to read are the plan's by your figures, rounded down to a
-  whole kWh. The target counts as met just when the exact output reaches it, and a shortfall is the
-  target less the rounded output. "The most possible" is the most that any choice makes, and the
-  fewest panels that make it.
-- Each face's panels are in the fewest chains that can hold them. Without `whole_rows`, those
-  differ by one panel at most.
-- With `whole_rows`, a face's breaks are those of its even chains, moved as described above. The
-  voltage limits only change that where the finished chains would break them.
-- On such a face, each chain ends where a row ends, or the face's notes have a line for it. That
-  the summary and the roof sheet print those lines, and no others like them, is only tested.
-- "No system is possible" is only said if no face has room, by the same figure, for one chain that
-  the inverter can take.
+- The voltages for an installer to read are rounded to 0.01 V, and rounding never makes an unsafe
+  chain look safe, or a safe one unsafe.
+- The panels' total `watts` and their `isc` are within the inverter's limits. **Those are the data
+  sheet's figures, with no margin** for heat, bright sun or the electrical code.
+- Each face's panels are in the fewest chains that can hold them. Without `whole_rows`, those differ
+  by one panel at most.
+- With `whole_rows`, the breaks move as described above. Each chain on that face ends where a row
+  ends, or the program makes a note that it doesn't. Printing the note is only tested.
 
-**Checked on every run,** before anything is written. The search for a layout isn't proved to pass
-its check, but it's proved that these hold if it does.
+**Panels and rails**
+- Every panel has the data sheet's size, and only lies sideways if it's allowed to.
+- Every panel lies on two lines of rail. A line is one rail, or several that are spliced end to end.
+- Each line has at least two feet, all on rafters, within the span and overhang limits. There are no
+  rails or feet outside those lines.
+- No rail is longer than those that are sold. Each piece of a spliced line is longer than half of
+  `rail_length_mm`, less 100 mm.
+- There are enough clamps to hold each panel at four points, and a splice for each joint.
+
+**How many panels you get**
+
+These rules rest on the program's count of how many panels fit on each face. It's proved that no
+other stack of rows holds more, but how many fit in one row is only tested, and so is that the count
+isn't too high. A row keeps its height across the whole face, so an installer who staggers panels
+around a path or a vent may fit more. In every choice of chains, each chain stays on one face and
+has its own input.
+- Without yearly figures, no other choice of chains wires more panels. None that wires as many puts
+  more on a face without taking some from a face listed before it.
+- If your target can be met, it is, and no choice of chains meets it with fewer panels.
+- With figures but no target, or one that can't be met, no choice makes more in a year, or as much
+  with fewer panels.
+- With figures, no choice with the same number of panels makes more, and a tie goes to the faces in
+  their listed order.
+- The estimates are what the plan makes by your figures, rounded down to a whole kWh. The target
+  counts as met just when the exact output reaches it. A shortfall is the target less the estimate.
+- "The most possible" is the most that any choice makes, and the fewest panels that make it. Its
+  rails aren't checked, so a design that asks for that much could still be refused for them.
+- "No system is possible" is only said if no face has room for one chain that the inverter can take.
+
+### Checked on every run
+It's proved that no set is written unless it passes these checks, and that the program writes files
+in no other way. It isn't proved that every design passes them.
 - No panel or rail covers an obstacle, its clearance or a clear path, or goes over an edge.
 - No two panels overlap, and as many are placed as were wired.
-
-So are the feet. It's proved that each cut piece of rail in a plan has a foot on a rafter, as the
-design is refused otherwise. It's also proved that a line only fails that check if one of its pieces
-crosses no rafter between its outer feet, and that no face is refused if half a rail is at least
-100 mm longer than both its rafters' spacing and the overhang.
-
-The finished files are checked too. It's proved that a set is only saved if it passes, and that the
-program writes files in no other way.
-- Every file has the review mark. It's proved to be in each sheet's markup and at the top of the
-  summary, but the proof stops where a sheet is turned into an SVG file, and doesn't cover the CSV.
+- Each cut piece of rail has a foot on a rafter, or the design is refused. It's proved that this
+  never refuses a design if half a rail is at least 100 mm longer than both the overhang and the
+  rafters' spacing on each face. It's also proved that a line only fails if one of its pieces
+  crosses no rafter between the line's outer feet.
+- Every file is marked for an installer's review. The summary is proved to start with the mark.
 - The roof sheets, their keys and both parts lists have the same count of each part, and the wiring
-  diagram has as many panels. It's proved that the list's counts are the plan's, and that one roof
-  symbol is made for each part. The code that reads the counts back from the files is only tested.
+  diagram has as many panels. The counts are proved to be the plan's before they're put in the
+  files. Reading them back out for this check is only tested.
 
-**Only tested**
+### Only tested
 - The sheets and the summary show the plan correctly: where things are, the measurements, each
-  chain's number, size and voltages, and why panels were left off. They print the same outputs,
-  which are the ones that were worked out. all.html has every sheet.
+  chain's number, size and voltages, the estimates, which chains end in mid-row, and why panels were
+  left off. all.html has every sheet.
+- The lengths that the parts list says to cut the rails to.
+- The gaps between panels and between rows, how far in from a panel's edges its rails cross it, and
+  where the clamps and splices go.
+- The wiring order, in which a chain snakes along the rows from one panel to the next.
 - A design has the same panels, hardware and outputs with `whole_rows` as without it.
 - A design is only refused for its rails if a line under its panels fails the check, and so never in
   place of "no system is possible". The message names the first face with such a line.
