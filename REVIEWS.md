@@ -1,5 +1,47 @@
 # Reviews
 
+## 2027-01-09, a second look, of 231d8d5
+**No bug found.** I looked where the review below didn't, and its points for the owner are still
+open.
+
+### What I tried
+- The sheets as pictures, drawn by librsvg in a stand-in font: a rectangle, a hip, a valley, a
+  triangle, a 32 m barn, long names in capitals, and a chain that takes two lines of the wiring
+  diagram. The parts sheet has the ticket's gap and indents. There's no browser here, so I didn't
+  see or print all.html.
+- 5,000 random faces of ordinary sizes, of which 4,490 got a set. I held those, and each with less
+  power, to rules that the last review didn't list: the gaps, where clamps and splices go, the rails'
+  ends, the fewest pieces, the feet's spacing, the wiring order, the row style, and which panels
+  come off. A mirrored face held as many panels, and repeated or reordered obstacles moved none.
+  Another obstacle never made more fit, and a longer overhang never made fewer.
+- 2,000 designs whose names had spreadsheet formulas, separators, line breaks, emoji or characters
+  that XML forbids. Each was refused for a blank name, or gave well-formed sheets and a spreadsheet
+  that a second run replaced. Also numbers with exponents, in quotes, or too large for 64 bits.
+- Folder names with `..` after a link or a missing folder, hidden files, a pipe named parts.csv, and
+  a write that failed partway. No file of mine was lost, and the earlier set stayed whole. Also a
+  design read from a pipe, and the summary piped back in.
+- 20 faces with yearly figures and 200 panels, in 16 to 200 chains (0.6 s at most). A million panels
+  of 100 mm took 16 s and 3.8 GB.
+
+### For the owner to decide
+These aren't bugs, as the program does what the figures say. But each is an easy slip that gets
+exit code 0 and no warning. Each starts from examples/house.json.
+
+1. **A record low in Fahrenheit can give a chain that's over the limit.** With one input and
+   `coldest_c` 10, I got a chain of 15, shown as 580.60 V cold. At 10 °F it would reach 614 V, on a
+   600 V inverter. With -12 I got 14. The wiring diagram does say "at 10 °C", but README.md's line
+   for `coldest_c` doesn't give the unit.
+2. **An obstacle that's wholly off a hip is accepted.** Only one beyond the face's length or height
+   is refused. I gave West hip a skylight of 600 by 900 at x 1,200 and y 2,600, as if I'd measured x
+   from the slanted edge beside it. The sheet lists it, but draws only its tag, beside the roof. The
+   real one would be at x 3,014 to 3,614, and a panel starts at 3,369.
+3. **Clear paths in inches are accepted,** though a panel, a rail or a rafter spacing in inches is
+   refused. With 12, 18, 36 and 18 for South's `clear_edges_mm`, it got 25 panels and not 19.
+
+### Also noticed
+- Files that I'd made private (600) came back readable by all (644) after the next run.
+- On the barn, a walkway's tag hid a hatch of 600 by 600 mm that was in the middle of it.
+
 ## 2027-01-09, of 494758c
 **No bug found.**
 
