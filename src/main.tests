@@ -827,3 +827,33 @@ test "a chain ends in mid-row rather than go over the voltage limit" with scenar
 
     """)
 }
+
+// The summary is just this, and the wiring diagram has the same warnings.
+fn expect_warned(given: Str, expected: Str) {
+  with_design(given, () => {
+    expect run_command("house.json set") == CommandResult { stdout: expected }
+    wiring = read_file("set/wiring.svg") else panic("every set has a wiring diagram")
+    warnings = expected.lines().filter(line => line.starts_with("Check "))
+    expect samples.warnings_on(wiring) == warnings.map(line => copy line)
+  })
+}
+
+test "a record low that may be in Fahrenheit is warned of" with scenarios {
+  expect_warned(house_json.replace(`"inputs": 4`, `"inputs": 1`).replace("-18", "10"), """
+    FOR INSTALLER REVIEW - NOT FOR CONSTRUCTION
+    14 Alder Lane: 15 panels in 1 chain, 6,075 W
+    Check the record low: 10 °C is 50 °F.
+
+    South: 15 panels in portrait rows
+      Panels that fit in each row layout: portrait 15, landscape 19, mixed 19.
+      4 panels left off, as the inverter has no free input.
+      Chain 1: 15 panels, from 394.29 V hot to 580.60 V cold.
+
+    West hip: 0 panels
+      Panels that fit in each row layout: portrait 6, landscape 4, mixed 6.
+      6 panels left off, as the inverter has no free input.
+
+    Wrote roof-1.svg, roof-2.svg, wiring.svg, parts.svg, parts.csv, all.html.
+
+    """)
+}

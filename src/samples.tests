@@ -86,3 +86,10 @@ pub fn with_grids(faces: List<Face>) -> Design {
   given.inverter.max_panel_watts = 25_000
   given
 }
+
+// The texts on a sheet that are warnings, as a reader sees them.
+pub fn warnings_on(svg: Str) -> List<Text> {
+  svg.split('>')
+    .filter(piece => piece.starts_with("Check the "))
+    .map(piece => piece.trim_suffix("</text").replace("&#39;", "'"))
+}
