@@ -65,3 +65,29 @@ test "the symbols in the files, their keys and both parts lists have the same co
     expect before.cut_last('<').0.ends_with(">{total}</text>\n")
   }
 }
+
+// These warnings end the summary's first paragraph and are on the wiring diagram, and no others
+// are.
+fn expect_warnings(given: Design, expected: List<Text>) {
+  planned = Plan(given)
+  printed = summary.lines(planned)
+  blank = printed.find("") else panic("a blank line comes before each face")
+  expect printed[2..blank] == summary.output_notes(planned) + expected
+  expect not printed[blank..].any(line => line.contains("Check"))
+
+  all = documents(planned)
+  expect samples.warnings_on(contents(all, "wiring.svg")) == expected
+  expect samples.warnings_on(contents(all, "all.html")) == expected
+}
+
+fn record_low_warnings(celsius: Int) -> List<Text> {
+  if celsius <= 0 { return [] }
+  ["Check the record low: {celsius} °C is {(F64(celsius) * 1.8 + 32.0).round()} °F."]
+}
+
+test "every record low above 0 is warned of, and no other" {
+  celsius = each(-90..=120)
+  var given = samples.with_figures(8_000)
+  given.temperatures = design.Temperatures { coldest_c: celsius, hottest_panel_c: 120 }
+  expect_warnings(given, record_low_warnings(celsius))
+}
