@@ -87,6 +87,15 @@ pub fn Sheet.paragraph(edit self, text: Str, font: Font = Font {}, indent: Int =
   }
 }
 
+// A line that stands out, in a box across the sheet.
+pub fn Sheet.warning(edit self, text: Str) {
+  @add(
+    "<rect x='{margin}' y='{@y + 8}' width='{width - 2 * margin}' height='32' fill='#fff3c4' stroke='{red}' stroke-width='2'/>\n"
+  )
+  @add(label(margin + 12, @y + 29, text, Font { size: 15, is_bold: true, color: red }))
+  @advance(40)
+}
+
 // The only way to get a sheet's SVG, so every sheet has the review mark.
 pub fn Sheet.svg(self, number: Int, total: Int) -> Html {
   claim summary.is_marked(result.text())

@@ -1,8 +1,9 @@
 // Sentences that describe a plan, for the terminal and the sheets.
+import ./design { Design }
 import ./estimate { Target }
 import ./plan { FacePlan, Plan }
 import ./rows { ends_a_row, is_row_end }
-import ./units { panel_count }
+import ./units { Celsius, panel_count }
 import ./voltage
 
 pub const review_mark = "FOR INSTALLER REVIEW - NOT FOR CONSTRUCTION"
@@ -33,6 +34,25 @@ pub fn output_notes(planned: Plan) -> List<Text> {
   var notes: List<Text> = [output_line(estimate.kwh)]
   if estimate.target is some(target) { notes.push(target_line(target)) }
   notes
+}
+
+fn fahrenheit(celsius: Celsius) -> Int {
+  // It's less than half a degree from 1.8 × °C + 32.
+  claim -5 < 10 * result - (18 * celsius + 320) < 5
+
+  (9 * celsius + 2).floor_div(5) + 32
+}
+
+fn record_low_warning(design: Design) -> Text {
+  celsius = design.temperatures.coldest_c
+  "Check the record low: {celsius} °C is {fahrenheit(celsius)} °F."
+}
+
+// Figures that may be right, but that would make the set unsafe if they're a slip.
+pub fn warnings(design: Design) -> List<Text> {
+  var all = List<Text>()
+  if design.temperatures.coldest_c > 0 { all.push(record_low_warning(design)) }
+  all
 }
 
 // The numbers of the chains that were asked to end where a row ends, and don't.
@@ -81,8 +101,12 @@ pub fn face_notes(planned: Plan, face: Size) -> List<Text> {
 pub fn lines(planned: Plan) -> List<Text> {
   claim result.size > 0 and is_marked(result[0])
 
+  spec given = planned.design
+  claim if given.temperatures.coldest_c > 0 { result.has(record_low_warning(given)) }
+
   var all: List<Text> = [review_mark, "{planned.design.title}: {system_size(planned)}"]
   all.append(output_notes(planned))
+  all.append(warnings(planned.design))
   for face, each in planned.faces {
     rows = if each.panels.is_empty() { "" } else { " in {each.style.name} rows" }
     all.append(["", "{each.face.name}: {panel_count(each.panels.size)}{rows}"])

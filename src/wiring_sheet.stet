@@ -113,6 +113,7 @@ fn add_figures(edit page: Sheet, design: Design) {
 
 pub fn draw(planned: Plan) -> Sheet {
   var page = Sheet(planned.design.title, "Wiring diagram")
+  for warning in summary.warnings(planned.design) { page.warning(warning) }
   page.heading(summary.system_size(planned))
   top = page.y + 6
   page.advance(12)

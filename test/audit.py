@@ -265,13 +265,21 @@ def output_notes(design, best, most):
     return notes
 
 
+def warnings(design):
+    """Returns what the summary and the wiring diagram have to warn of."""
+    cold, lines = design["temperatures"]["coldest_c"], []
+    if cold > 0:
+        lines.append(f"Check the record low: {cold} °C is {round(cold * 1.8 + 32)} °F.")
+    return lines
+
+
 def has_figures(design):
     return "yearly_kwh_per_kw" in design["faces"][0]
 
 
 def check_outputs(design, notes, summary):
     """The summary and the parts sheet have just these notes, and the sheet has each figure."""
-    assert summary.split("\n\n")[0].split("\n")[2:] == notes, summary
+    assert summary.split("\n\n")[0].split("\n")[2:] == notes + warnings(design), summary
     _, texts = read_sheet("parts.svg")
     shown = [text for text in texts if "kWh" in text]
     assert shown[:len(notes)] == notes
@@ -491,6 +499,7 @@ def audit(design, best=None, most=None):
     assert all("FOR INSTALLER REVIEW" in row["Status"] for row in listed.values())
 
     rects, texts = read_sheet("wiring.svg")
+    assert [text for text in texts if text.startswith("Check ")] == warnings(design)
     wired = [(number, size, roof) for roof, face in enumerate(numbered, 1)
              for number, size in face.items()]
     assert [text for text in texts if text.startswith("Chain ")] == [
