@@ -857,3 +857,39 @@ test "a record low that may be in Fahrenheit is warned of" with scenarios {
 
     """)
 }
+
+test "a current with no margin is warned of" with scenarios {
+  warning = "Check the current: with a 25% margin it's 17.38 A, and an input takes 13.90 A."
+  expect_warned(
+    house_json.replace(`"max_isc": 20`, `"max_isc": 13.9`),
+    house_summary.replace("10,125 W\n", "10,125 W\n{warning}\n"),
+  )
+}
+
+test "both warnings follow the estimate, with the record low's first" with scenarios {
+  var given = with_figures(8_000)
+  given.temperatures.coldest_c = 1
+  given.inverter.max_isc = 17.37
+  expect_warned(json.encode(given), """
+    FOR INSTALLER REVIEW - NOT FOR CONSTRUCTION
+    14 Alder Lane: 15 panels in 2 chains, 6,075 W
+    Estimated output: 8,505 kWh a year.
+    Target of 8,000 kWh: met. The most possible is 13,446 kWh, from 25 panels.
+    Check the record low: 1 °C is 34 °F.
+    Check the current: with a 25% margin it's 17.38 A, and an input takes 17.37 A.
+
+    South: 15 panels in portrait rows
+      Estimated output: 8,505 kWh a year.
+      Panels that fit in each row layout: portrait 15, landscape 19, mixed 19.
+      4 panels left off, as the target is met.
+      Chain 1: 8 panels, from 210.28 V hot to 316.89 V cold.
+      Chain 2: 7 panels, from 184.00 V hot to 277.28 V cold.
+
+    West hip: 0 panels
+      Panels that fit in each row layout: portrait 6, landscape 4, mixed 6.
+      6 panels left off, as the target is met.
+
+    Wrote roof-1.svg, roof-2.svg, wiring.svg, parts.svg, parts.csv, all.html.
+
+    """)
+}
