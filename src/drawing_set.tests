@@ -1,6 +1,7 @@
 import csv
 import ./design { Design }
 import ./samples { SampleFace, house }
+import ./units { Hundredths }
 
 test "every file is marked for review, and is known as part of a set" {
   for document in documents(Plan(house())) {
@@ -90,4 +91,29 @@ test "every record low above 0 is warned of, and no other" {
   var given = samples.with_figures(8_000)
   given.temperatures = design.Temperatures { coldest_c: celsius, hottest_panel_c: 120 }
   expect_warnings(given, record_low_warnings(celsius))
+}
+
+type Centiamps = Int where 1 <= it <= 100_000
+
+fn current_warnings(isc: Centiamps, limit: Centiamps) -> List<Text> {
+  if 125 * isc <= 100 * limit { return [] }
+  shown = Hundredths.units((125 * isc + 99) / 100)
+  [
+    "Check the current: with a 25% margin it's {shown} A, and an input takes {Hundredths.units(limit)} A.",
+  ]
+}
+
+// The limit is the isc itself, or just either side of the margin, or the most that it can be.
+test "a current is warned of just if it lacks a 25% margin" (isc: Centiamps, is_mild: Bool) {
+  var given = house()
+  if is_mild { given.temperatures.coldest_c = 5 }
+  given.panel.isc = Hundredths.units(isc)
+  edge = isc + isc / 4
+  for limit in [isc, edge - 1, edge, edge + 1, 100_000].filter(limit => isc <= limit <= 100_000) {
+    given.inverter.max_isc = Hundredths.units(limit)
+    expect_warnings(
+      given,
+      record_low_warnings(given.temperatures.coldest_c) + current_warnings(isc, limit),
+    )
+  }
 }
