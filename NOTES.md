@@ -27,7 +27,8 @@
     figures.
 14. `whole_rows` never moves, adds or removes a panel or any hardware, and never changes an output.
 15. On a face that has `whole_rows`, every chain ends where a row ends, or I'm told that it doesn't.
-16. The summary and the wiring diagram warn me just when my record low is above 0.
+16. The summary and the wiring diagram warn me just when my record low is above 0, or my current
+    lacks the 25% margin.
 
 ## Other rules that a user would notice
 - The set has one inverter, with one chain on each input. Panels that it can't take are left off,

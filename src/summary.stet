@@ -3,7 +3,7 @@ import ./design { Design }
 import ./estimate { Target }
 import ./plan { FacePlan, Plan }
 import ./rows { ends_a_row, is_row_end }
-import ./units { Celsius, panel_count }
+import ./units { Amps, Celsius, Hundredths, panel_count }
 import ./voltage
 
 pub const review_mark = "FOR INSTALLER REVIEW - NOT FOR CONSTRUCTION"
@@ -48,10 +48,32 @@ fn record_low_warning(design: Design) -> Text {
   "Check the record low: {celsius} °C is {fahrenheit(celsius)} °F."
 }
 
-// Figures that may be right, but that would make the set unsafe if they're a slip.
+// Bright sun gives more than the data sheet's figure.
+spec fn has_margin(design: Design) -> Bool {
+  125 * design.panel.isc.units <= 100 * design.inverter.max_isc.units
+}
+
+fn with_margin(isc: Amps) -> Hundredths {
+  // It's 1.25 × isc, rounded up to a hundredth.
+  claim 0 <= 100 * result.units - 125 * isc.units < 100
+
+  Hundredths.units((5 * isc.units).ceil_div(4))
+}
+
+fn current_warning(design: Design) -> Text {
+  "Check the current: with a 25% margin it's {with_margin(design.panel.isc)} A, and an input takes {design.inverter.max_isc} A."
+}
+
+// Figures that may be right, but that could make the set unsafe.
 pub fn warnings(design: Design) -> List<Text> {
+  spec is_mild = design.temperatures.coldest_c > 0
+  claim if is_mild { result.first() == record_low_warning(design) }
+  claim if not has_margin(design) { result.last() == current_warning(design) }
+  claim result.size == [is_mild, not has_margin(design)].count(is_due => is_due)
+
   var all = List<Text>()
   if design.temperatures.coldest_c > 0 { all.push(record_low_warning(design)) }
+  if with_margin(design.panel.isc) > design.inverter.max_isc { all.push(current_warning(design)) }
   all
 }
 
@@ -100,9 +122,7 @@ pub fn face_notes(planned: Plan, face: Size) -> List<Text> {
 
 pub fn lines(planned: Plan) -> List<Text> {
   claim result.size > 0 and is_marked(result[0])
-
-  spec given = planned.design
-  claim if given.temperatures.coldest_c > 0 { result.has(record_low_warning(given)) }
+  claim every warning in warnings(planned.design) { result.has(warning) }
 
   var all: List<Text> = [review_mark, "{planned.design.title}: {system_size(planned)}"]
   all.append(output_notes(planned))

@@ -270,6 +270,11 @@ def warnings(design):
     cold, lines = design["temperatures"]["coldest_c"], []
     if cold > 0:
         lines.append(f"Check the record low: {cold} °C is {round(cold * 1.8 + 32)} °F.")
+    needed = Fraction(str(design["panel"]["isc"])) * Fraction("1.25")
+    limit = design["inverter"]["max_isc"]
+    if needed > Fraction(str(limit)):
+        lines.append(f"Check the current: with a 25% margin it's {math.ceil(100 * needed) / 100:.2f} A, "
+                     f"and an input takes {limit:.2f} A.")
     return lines
 
 
@@ -546,7 +551,7 @@ def random_design(between):
 
 
 def odd_design(between):
-    """Mounting figures that no maker gives, but that the program accepts."""
+    """Figures that no maker gives, but that the program accepts."""
     def either(low, usual, high):
         return [low, high, between(low, usual), between(low, usual), between(low, usual)][between(0, 4)]
     design = random_design(between)
@@ -555,7 +560,7 @@ def odd_design(between):
     design["mounting"] = {"rail_length_mm": either(500, 3000, 100_000), "rail_end_mm": end,
                           "max_span_mm": span, "max_overhang_mm": overhang,
                           "panel_gap_mm": either(0, 100, 2000), "row_gap_mm": either(0, 100, 100_000)}
-    design["inverter"]["tracking_min_volts"] = 1
+    design["inverter"].update(tracking_min_volts=1, max_isc=between(1390, 2000) / 100)
     for face in design["faces"]:
         face["rafters"] = {"first_mm": between(-9000, 3000), "spacing_mm": between(100, min(span, 3000))}
     return design
