@@ -893,3 +893,18 @@ test "both warnings follow the estimate, with the record low's first" with scena
 
     """)
 }
+
+test "clear paths along the edges that are in inches are refused" with scenarios {
+  in_mm = `"eave": 300, "ridge": 460, "left": 920, "right": 460`
+  expect_refusal(
+    house_json.replace(in_mm, `"eave": 12, "ridge": 18, "left": 36, "right": 18`),
+    "faces[0].clear_edges_mm.eave: line 38: must be 0, or from 100 to 100,000 millimeters",
+  )
+}
+
+test "a path that's in inches is refused" with scenarios {
+  expect_refusal(
+    house_json.replace(`"width_mm": 920`, each(`"width_mm": 36`, `"width_mm": 99`)),
+    "faces[1].paths[0].width_mm: line 52: must be from 100 to 100,000 millimeters",
+  )
+}
