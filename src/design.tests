@@ -139,3 +139,46 @@ test "whole_rows is true or false, and false if it's left out" {
   expect complaint(name, "{field} {other},")
     == "faces[0].whole_rows: line 34: must be true or false"
 }
+
+const edge_rule = "must be 0, or from 100 to 100,000 millimeters"
+const path_rule = "must be from 100 to 100,000 millimeters"
+
+// Each size of a clear path on West hip: its record, its field and its rule.
+const path_sizes = [
+  ("clear_edges_mm", "eave", edge_rule),
+  ("clear_edges_mm", "ridge", edge_rule),
+  ("clear_edges_mm", "left", edge_rule),
+  ("clear_edges_mm", "right", edge_rule),
+  ("paths[0]", "width_mm", path_rule),
+  ("paths[0]", "height_mm", path_rule),
+]
+
+// The example on one line, with this figure for the last field of that name, which is West hip's.
+fn with_last(field: Str, figure: Str) -> Text {
+  source = json.encode(house())
+  rest = source.split_text("\"{field}\":").list().last() else panic("a split has a part")
+  start = source.size - rest.size
+  end = source.skip(start, ascii_set("0123456789"))
+  "{source[..start]}{figure}{source[end..]}"
+}
+
+test "every size of a clear path is at least 100 mm, or 0 along an edge" {
+  (record, field, rule) = each(path_sizes)
+  size = each(List.filled_by(103, i => i - 1) + [100_000, 100_001])
+  is_allowed = 100 <= size <= 100_000 or (size == 0 and record == "clear_edges_mm")
+  expect verdict(with_last(field, "{size}"))
+    == if is_allowed { "accepted" } else { "faces[1].{record}.{field}: line 1: {rule}" }
+}
+
+test "a clear path with a fraction of an inch is still told its limit and its unit" {
+  (record, field, rule) = each(path_sizes)
+  expect verdict(with_last(field, "17.5"))
+    == "faces[1].{record}.{field}: line 1: must be a whole number, and {rule}"
+}
+
+test "obstacles and clearances may be smaller than a clear path" {
+  size = each(1, 99)
+  expect complaint("150,", "{size},") == "accepted"
+  expect complaint(`"clearance_mm": 100`, "\"clearance_mm\": {size}") == "accepted"
+  expect verdict(with_last("clearance_mm", "{size}")) == "accepted"
+}

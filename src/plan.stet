@@ -79,6 +79,13 @@ pub type Plan {
   claim -1 <= @design.panel.voc_percent_per_c <= -0.15
     and -1 <= @design.panel.vmp_percent_per_c <= -0.15
 
+  // No clear path is so narrow that its figure could be in inches.
+  claim every face in @design.faces {
+    clear = face.clear_edges_mm
+    [clear.eave, clear.ridge, clear.left, clear.right].all(width => width == 0 or width >= 100)
+      and face.paths.all(path => path.width_mm >= 100 and path.height_mm >= 100)
+  }
+
 spec fn inputs_count_on(faces: [FacePlan]) -> Bool {
   every i, each in faces {
     each.first_input == 1 + faces[..i].sum(earlier => earlier.chains.size)
