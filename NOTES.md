@@ -29,6 +29,7 @@
 15. On a face that has `whole_rows`, every chain ends where a row ends, or I'm told that it doesn't.
 16. The summary and the wiring diagram warn me just when my record low is above 0, or my current
     lacks the 25% margin.
+17. No set is written with a clear path of 1 to 99 mm.
 
 ## Other rules that a user would notice
 - The set has one inverter, with one chain on each input. Panels that it can't take are left off,

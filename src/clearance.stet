@@ -31,7 +31,7 @@ pub spec fn covers_only_free_roof(face: Face, area: Rect) -> Bool {
       is_inside_edges(face, x, y)
         and if area.covers(x, y) {
           not face.obstacles.any(zone => reserves(zone, x, y))
-            and not face.paths.any(zone => reserves(zone, x, y))
+            and not face.paths.any(path => reserves(path.zone(), x, y))
         }
     }
   }
@@ -94,14 +94,14 @@ pub fn is_clear(face: Face, area: Rect) -> Bool {
   room.left <= area.left
     and area.right <= room.right
     and face.obstacles.all(zone => not zone.keep_out().overlaps(area))
-    and face.paths.all(zone => not zone.keep_out().overlaps(area))
+    and face.paths.all(path => not path.zone().keep_out().overlaps(area))
 }
 
 // A face with its keep-out areas sorted from left to right, for trying rows at many heights.
 pub type FreeRoof { pub readonly face: Face, keep_outs: List<Rect> }
 
 pub fn FreeRoof.new(face: Face) -> FreeRoof {
-  keep_outs = (face.obstacles + face.paths).map(zone => zone.keep_out())
+  keep_outs = face.zones().map(zone => zone.keep_out())
   FreeRoof { face, keep_outs: keep_outs.sorted_by(area => area.left) }
 }
 

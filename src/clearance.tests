@@ -32,7 +32,7 @@ test "obstacles and paths split a row, in any order and even if they overlap" {
     zone(2_100, 0, 100, 100),
     zone(0, 1_000, 50, 50),
   ]
-  face.paths = [zone(2_000, 0, 900, 4_000)]
+  face.paths = [samples.path(2_000, 0, 900, 4_000)]
   expect spans(face, 0, 1_000) == [(0, 2_000), (2_900, 5_950), (6_150, 9_000)]
 }
 

@@ -36,15 +36,25 @@ const max_panels_with_figures = 200
 
 pub data InvalidDesign { message: Text }
 
+// The range and the unit of a field that's easily given in another unit.
+fn rule_for(path: Str) -> Str? {
+  (record, field) = path.cut_last('.')
+  match try field {
+    "voc_percent_per_c" | "vmp_percent_per_c" if record == "panel" => equipment.coefficient_rule
+    "eave" | "ridge" | "left" | "right" if record.ends_with(".clear_edges_mm") => roof.edge_rule
+    "width_mm" | "height_mm" if record.contains(".paths[") => roof.path_rule
+    else => none
+  }
+}
+
 // Unknown names are refused, since a misspelled "obstacles" would put panels over every vent.
 fn decode(source: Str) -> Design {
   json.decode_strict<Design>(source) catch e {
     var message = "{e.reason}"
 
-    // A fraction such as -0.00275 is refused for its digits, before its range is looked at.
-    is_coefficient = e.path is "panel.voc_percent_per_c" | "panel.vmp_percent_per_c"
-    if is_coefficient and e.cause is :invalid and not e.has_own_message() {
-      message.add(", and {equipment.coefficient_rule}")
+    // A fraction such as -0.00275 or 17.5 is refused for its digits, before its range is looked at.
+    if rule_for(e.path) is some(rule) and e.cause is :invalid and not e.has_own_message() {
+      message.add(", and {rule}")
     }
 
     // Some of the reader's reasons give the line themselves.

@@ -796,7 +796,7 @@ test "each break on a face moves in turn" with scenarios {
 
 test "a row that a path splits is still one row" with scenarios {
   var given = with_grids([Face { ..grid("South", 3, 6), eave_mm: 8_700 }])
-  given.faces[0].paths = [samples.zone(3_900, 0, 900, 5_326)]
+  given.faces[0].paths = [samples.path(3_900, 0, 900, 5_326)]
   expect_summary(json.encode(given), """
     FOR INSTALLER REVIEW - NOT FOR CONSTRUCTION
     Rows: 18 panels in 2 chains, 7,290 W

@@ -14,8 +14,18 @@ pub fn Rafters.x(self, number: Int) -> Int { @first_mm + number * @spacing_mm }
 pub fn Rafters.at_or_after(self, x: Int) -> Int { max(x - @first_mm, 0).ceil_div(@spacing_mm) }
 pub fn Rafters.at_or_before(self, x: Int) -> Int { (x - @first_mm).floor_div(@spacing_mm) }
 
+// The lower bounds catch a clear path in inches.
+pub type EdgeWidth = Int
+  where it == 0 or 100 <= it <= 100_000, "must be 0, or from 100 to 100,000 millimeters"
+
+pub type PathSide = Int where 100 <= it <= 100_000, "must be from 100 to 100,000 millimeters"
+
+// The same words, for a figure that can't be read as an Int. A `where` can't name a constant.
+pub const edge_rule = "must be 0, or from 100 to 100,000 millimeters"
+pub const path_rule = "must be from 100 to 100,000 millimeters"
+
 // The width of the clear path along each edge, measured square to that edge.
-pub data ClearEdges { eave: Margin, ridge: Margin, left: Margin, right: Margin }
+pub data ClearEdges { eave: EdgeWidth, ridge: EdgeWidth, left: EdgeWidth, right: EdgeWidth }
 
 // An obstacle or a clear path: a rectangle with its lower left corner at x and y.
 pub data Zone {
@@ -42,6 +52,27 @@ pub fn Zone.keep_out(self) -> Rect {
   }
 }
 
+// A zone that someone has to be able to walk on.
+pub data ClearPath {
+  name: Name,
+  x_mm: Position,
+  y_mm: Position,
+  width_mm: PathSide,
+  height_mm: PathSide,
+  clearance_mm: Margin = 0,
+}
+
+pub fn ClearPath.zone(self) -> Zone {
+  Zone {
+    name: @name,
+    x_mm: @x_mm,
+    y_mm: @y_mm,
+    width_mm: @width_mm,
+    height_mm: @height_mm,
+    clearance_mm: @clearance_mm,
+  }
+}
+
 // What 1 kW of panels makes in a year, shade included.
 pub type KwhPerKw = Int where 1 <= it <= 3_000
 
@@ -55,13 +86,15 @@ pub data Face {
   rafters: Rafters,
   clear_edges_mm: ClearEdges,
   obstacles: List<Zone> = [],
-  paths: List<Zone> = [],
+  paths: List<ClearPath> = [],
   yearly_kwh_per_kw: KwhPerKw? = none,
   whole_rows: Bool = false,  // whether its chains should end where a row ends
 } where eave_mm > 0 or (ridge_mm else 0) > 0, "needs an eave or a ridge that's longer than 0"
 
 // Only for a design that has yearly figures.
 pub fn Face.figure(self) -> KwhPerKw { @yearly_kwh_per_kw else panic("every face has a figure") }
+
+pub fn Face.zones(self) -> List<Zone> { @obstacles + @paths.map(path => path.zone()) }
 
 fn Face.ridge_length(self) -> Margin { @ridge_mm else @eave_mm }
 
@@ -91,5 +124,5 @@ pub fn Face.bounds(self) -> Rect {
 
 // Returns an obstacle or a path that's beyond the face, which is most likely a slip of the pen.
 pub fn Face.stray_zone(self) -> Zone? {
-  (@obstacles + @paths).first_where(zone => not zone.keep_out().overlaps(@bounds()))
+  @zones().first_where(zone => not zone.keep_out().overlaps(@bounds()))
 }

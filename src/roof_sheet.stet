@@ -116,7 +116,7 @@ data Tagged { tag: Text, zone: Zone }
 
 fn tagged_zones(face: Face) -> List<Tagged> {
   List.filled_by(face.obstacles.size, i => Tagged { tag: "X{i + 1}", zone: face.obstacles[i] })
-    + List.filled_by(face.paths.size, i => Tagged { tag: "P{i + 1}", zone: face.paths[i] })
+    + List.filled_by(face.paths.size, i => Tagged { tag: "P{i + 1}", zone: face.paths[i].zone() })
 }
 
 // A tag would hide a small vent, so it goes just above.

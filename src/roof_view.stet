@@ -77,7 +77,7 @@ fn clear_paths(face: Face) -> List<Html> {
     ),
   ]
 
-  along_edges + (face.obstacles + face.paths).map(zone => rect("path", zone.keep_out(), path_fill))
+  along_edges + face.zones().map(zone => rect("path", zone.keep_out(), path_fill))
 }
 
 // `pixel` is the size of one, in the same units as the rest.

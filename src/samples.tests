@@ -1,6 +1,6 @@
 // Inputs that several modules' tests start from.
 import ./design { Design }
-import ./roof { ClearEdges, Face, Rafters, Zone }
+import ./roof { ClearEdges, ClearPath, Face, Rafters, Zone }
 
 pub const house_json: Str = embed "../examples/house.json"
 
@@ -33,10 +33,21 @@ pub fn zone(x_mm: Int, y_mm: Int, width_mm: Int, height_mm: Int, clearance_mm: I
   Zone { name: "Vent", x_mm, y_mm, width_mm, height_mm, clearance_mm }
 }
 
+pub fn path(
+  x_mm: Int,
+  y_mm: Int,
+  width_mm: Int,
+  height_mm: Int,
+  clearance_mm: Int = 0,
+) -> ClearPath {
+  ClearPath { name: "Walkway", x_mm, y_mm, width_mm, height_mm, clearance_mm }
+}
+
 // Generated faces are built from these, so that they're the size of a house and things collide.
 pub type Across = Int where 0 <= it <= 12_000
 pub type Up = Int where 1 <= it <= 6_000
 pub type Small = Int where 0 <= it <= 900
+pub type Edge = Int where it == 0 or 100 <= it <= 900
 pub data SampleZone { x: Across, y: Up, width: Small, height: Small, clearance: Small }
 
 pub data SampleFace {
@@ -46,12 +57,14 @@ pub data SampleFace {
   lean: Small?,
   first_rafter: Small,
   rafter_spacing: Small,
-  edges: [Small; 4],
+  edges: [Edge; 4],
   obstacles: [SampleZone?; 3],
   path: SampleZone?,
 }
 
 fn SampleZone.zone(self) -> Zone { zone(@x, @y, @width + 1, @height + 1, @clearance / 2) }
+
+fn SampleZone.path(self) -> ClearPath { path(@x, @y, @width + 100, @height + 100, @clearance / 2) }
 
 pub fn SampleFace.face(self) -> Face {
   Face {
@@ -68,7 +81,7 @@ pub fn SampleFace.face(self) -> Face {
       right: @edges[3],
     },
     obstacles: @obstacles.filter_map(sample => sample.map(each => each.zone())),
-    paths: if @path is some(path) { [path.zone()] } else { [] },
+    paths: if @path is some(sample) { [sample.path()] } else { [] },
   }
 }
 

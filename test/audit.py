@@ -20,6 +20,7 @@ HOUSE = os.path.join(os.path.dirname(__file__), "..", "examples", "house.json")
 ITEMS = {"panel": "Panels", "rail": "Rails", "mid_clamp": "Mid clamps",
          "end_clamp": "End clamps", "foot": "Feet", "splice": "Splices"}
 refused = []
+slips = collections.Counter()  # how many of each kind were refused
 outcomes = collections.Counter()  # what the nearest row ends did to each face with whole_rows
 
 
@@ -437,16 +438,40 @@ def traced_chains(name, panels):
     return sizes
 
 
+def run_program(design):
+    with open("design.json", "w") as file:
+        json.dump(design, file)
+    return subprocess.run([os.environ["PROGRAM"], "design.json", "set"], capture_output=True)
+
+
+def expect_refusal(design, kind, complaint):
+    run = run_program(design)
+    assert run.returncode == 2 and run.stdout == b"", (complaint, run.stderr)
+    assert re.search(complaint, run.stderr.decode()), (complaint, run.stderr)
+    slips[kind] += 1
+
+
+def mend_slips(design):
+    """Checks that each slip has the design refused, and mends it before going on to the next."""
+    for number, face in enumerate(design["faces"]):
+        sizes = [(face["clear_edges_mm"], edge) for edge in face["clear_edges_mm"]]
+        sizes += [(path, side) for path in face["paths"] for side in ("width_mm", "height_mm")]
+        for record, field in sizes:
+            if 0 < record[field] < 100:
+                expect_refusal(design, "inches", rf"faces\[{number}\]\S+{field}: .* 100 .* millimeters")
+                record[field] = 100
+
+
 def audit(design, best=None, most=None):
     """Returns the number of panels, which is 0 if the program finds no system.
 
     `best` gives the sizes of each face's chains, where there are too many choices to try, and
     `most` gives those for no target.
     A design that's refused for its rails is added to `refused`, and audited with longer ones.
+    One that's refused for a slip is mended in place, and then audited.
     """
-    with open("design.json", "w") as file:
-        json.dump(design, file)
-    run = subprocess.run([os.environ["PROGRAM"], "design.json", "set"], capture_output=True)
+    mend_slips(design)
+    run = run_program(design)
 
     layouts_of = functools.cache(lambda face: layouts(design, json.loads(face)))
     tried = [layouts_of(json.dumps({**face, "yearly_kwh_per_kw": None})) for face in design["faces"]]
@@ -599,6 +624,7 @@ if __name__ == "__main__":
     between = random.Random(2).randint
     counts = [audit(random_design(between)) for _ in range(150)]
     assert sum(count > 0 for count in counts) > 100, "too few designs were planned to show much"
+    assert slips["inches"] > 50, slips
     assert sum(audit(odd_design(between)) > 0 for _ in range(40)) > 25
     assert audit(largest_design(between)) > 3000
     best = [[10]] * 600 + [[11, 10]] * 142 + [[9, 9]] + [[]] * 457
