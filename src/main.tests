@@ -4,7 +4,7 @@ import server/scenarios {
   CommandResult, check_all_or_nothing, check_concurrent, read_file, run_command, write_file,
 }
 import ./design { Design }
-import ./roof { ClearEdges, Face, Rafters }
+import ./roof { ClearEdges, ClearPath, Face, Rafters, Zone }
 import ./samples { grid, house_json, with_figures, with_grids }
 import ./units { Volts }
 
@@ -907,4 +907,43 @@ test "a path that's in inches is refused" with scenarios {
     house_json.replace(`"width_mm": 920`, each(`"width_mm": 36`, `"width_mm": 99`)),
     "faces[1].paths[0].width_mm: line 52: must be from 100 to 100,000 millimeters",
   )
+}
+
+test "a skylight that was measured from a hip's slanted edge is refused" with scenarios {
+  var given = samples.house()
+  given.faces[1].obstacles = [Zone { ..samples.zone(1_200, 2_600, 600, 900), name: "Skylight" }]
+  expect_refusal(json.encode(given), "faces[1]: Skylight is outside this face")
+}
+
+test "a path that only touches a hip's slanted edge is refused" with scenarios {
+  var given = samples.house()
+  given.faces[1].paths.push(ClearPath { ..samples.path(8_700, 2_150, 600, 900), name: "Ladder" })
+  expect_refusal(json.encode(given), "faces[1]: Ladder is outside this face")
+}
+
+test "a design that's just inside each limit gets a set, and no warning" with scenarios {
+  var given = samples.house()
+  given.temperatures.coldest_c = 0
+  given.panel.isc = 14
+  given.inverter.max_isc = 17.5
+  given.faces[0].clear_edges_mm = ClearEdges { eave: 0, ridge: 460, left: 920, right: 100 }
+  given.faces[0].obstacles[1] = samples.zone(3_500, 2_900, 50, 50, 25)
+  given.faces[1].paths = [samples.path(5_900, 0, 100, 4_300), samples.path(8_699, 2_150, 600, 100)]
+  given.faces[1].obstacles = [samples.zone(1_200, 2_600, 600, 900, 100)]
+  expect_warned(json.encode(given), """
+    FOR INSTALLER REVIEW - NOT FOR CONSTRUCTION
+    14 Alder Lane: 26 panels in 3 chains, 10,530 W
+
+    South: 20 panels in mixed rows
+      Panels that fit in each row layout: portrait 16, landscape 19, mixed 20.
+      Chain 1: 10 panels, from 262.86 V hot to 397.11 V cold.
+      Chain 2: 10 panels, from 262.86 V hot to 397.11 V cold.
+
+    West hip: 6 panels in portrait rows
+      Panels that fit in each row layout: portrait 6, landscape 6, mixed 6.
+      Chain 3: 6 panels, from 157.71 V hot to 238.27 V cold.
+
+    Wrote roof-1.svg, roof-2.svg, wiring.svg, parts.svg, parts.csv, all.html.
+
+    """)
 }
