@@ -99,6 +99,12 @@ pub fn parse(source: Str) -> Design {
     result.target_kwh is none and result.faces.all(face => face.yearly_kwh_per_kw is none)
   }
 
+  claim if succeeds {
+    every face in result.faces {
+      every zone in face.zones() { face.shares_area(zone.keep_out()) }
+    }
+  }
+
   design = decode(source)
   for index, face in design.faces {
     if face.stray_zone() is some(zone) {

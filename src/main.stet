@@ -12,6 +12,13 @@ import ./summary
 // Nothing is written but a drawing set, which save only takes once it has been checked.
 claim never uses files except [io.read_text, drawing_set.save]
 
+// No set is drawn with an obstacle or a path that's wholly off its face.
+claim before drawing_set.documents(planned) {
+  every face in planned.design.faces {
+    every zone in face.zones() { face.shares_area(zone.keep_out()) }
+  }
+}
+
 // Plans rooftop solar from the roof and equipment figures in the JSON file DESIGN, and
 // writes the drawing set to FOLDER, in place of any earlier set there.
 data Options { design: cli.File, folder: cli.File }

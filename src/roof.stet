@@ -122,7 +122,27 @@ pub fn Face.bounds(self) -> Rect {
   }
 }
 
+// The point at x / parts and y / parts, since a slanted edge can cut off less than a millimeter.
+spec data FinePoint { x: Int, y: Int, parts: Int }
+
+// Whether it's inside both the face and the area, and on the boundary of neither.
+spec fn Face.shares_point(self, area: Rect, point: FinePoint) -> Bool {
+  FinePoint { x, y, parts } = point
+  parts > 0
+    and area.left * parts < x < area.right * parts
+    and area.bottom * parts < y < area.top * parts
+    and 0 < y < @slope_mm * parts
+    and x * @slope_mm > y * @ridge_left()
+    and (@eave_mm * parts - x) * @slope_mm > y * (@eave_mm - @ridge_right())
+}
+
+pub spec fn Face.shares_area(self, area: Rect) -> Bool {
+  any point: FinePoint { @shares_point(area, point) }
+}
+
 // Returns an obstacle or a path that's beyond the face, which is most likely a slip of the pen.
 pub fn Face.stray_zone(self) -> Zone? {
+  claim (result is none) == @zones().all(zone => @shares_area(zone.keep_out()))
+
   @zones().first_where(zone => not zone.keep_out().overlaps(@bounds()))
 }
