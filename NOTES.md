@@ -29,7 +29,8 @@
 15. On a face that has `whole_rows`, every chain ends where a row ends, or I'm told that it doesn't.
 16. The summary and the wiring diagram warn me just when my record low is above 0, or my current
     lacks the 25% margin.
-17. No set is written with a clear path of 1 to 99 mm.
+17. No set is written with a clear path of 1 to 99 mm, or an obstacle or path that's wholly off its
+    face.
 
 ## Other rules that a user would notice
 - The set has one inverter, with one chain on each input. Panels that it can't take are left off,
@@ -67,11 +68,11 @@
 - A slanted edge's length is rounded up to a whole millimeter, so the path along it can be kept a
   millimeter or so wider than was asked, and never narrower.
 - A run's rails stay within a stretch that's clear for the row's whole height.
-- A ridge that's centered over its eave is placed to the nearest whole millimeter.
-- These are refused as mistakes: an unknown field, an obstacle or a path that's beyond its face's
-  length or height, rafters further apart than the rails can span, and a figure outside its range.
-  Distances go up to 100 m, a panel's sides are 100 mm to 5 m, voltages are 1 to 2,000 V with two
-  decimal places, and an inverter has up to 1,000 inputs.
+- A ridge that's centered over its eave is placed to the nearest whole millimeter, and that's the
+  outline that an obstacle or a path has to overlap.
+- These are refused as mistakes: an unknown field, rafters further apart than the rails can span,
+  and a figure outside its range. Distances go up to 100 m, a panel's sides are 100 mm to 5 m,
+  voltages are 1 to 2,000 V with two decimal places, and an inverter has up to 1,000 inputs.
 - If the input is refused or no system is possible, an earlier set in the folder stays as it was.
 - A file counts as part of an earlier set if it has one of the set's names and the review mark, even
   if someone has edited it. A roof sheet also has to have the number in its title that it has in its

@@ -1,5 +1,7 @@
 // A roof face, seen square on. Everything is measured along its surface from the left end of the
 // eave: x to the right, and y up the slope.
+part roof_proofs
+
 import ./geometry { Rect }
 import ./units { Length, Margin, Name, Position }
 
@@ -140,9 +142,30 @@ pub spec fn Face.shares_area(self, area: Rect) -> Bool {
   any point: FinePoint { @shares_point(area, point) }
 }
 
-// Returns an obstacle or a path that's beyond the face, which is most likely a slip of the pen.
+// Whether a zone, with its clearance, overlaps the face. Touching isn't enough.
+fn Face.overlaps(self, zone: Zone) -> Bool {
+  claim result == @shares_area(zone.keep_out())
+
+  area = zone.keep_out()
+  prove every point: FinePoint {
+    if @shares_point(area, point) { reaches_in(self, area) }
+  } by {
+    reaches_in_if_shared(self, area, point)
+  }
+
+  prove if reaches_in(self, area) { @shares_area(area) } by { shares_if_reaches_in(self, area) }
+
+  // Of the heights that both have, each side edge is furthest out at the lowest or the highest.
+  (low, high) = (max(area.bottom, 0), min(area.top, @slope_mm))
+  (left_lean, right_lean) = (@ridge_left(), @eave_mm - @ridge_right())
+  low < high
+    and area.right * @slope_mm > min(low * left_lean, high * left_lean)
+    and (@eave_mm - area.left) * @slope_mm > min(low * right_lean, high * right_lean)
+}
+
+// Returns an obstacle or a path that's off the face, which is most likely a slip of the pen.
 pub fn Face.stray_zone(self) -> Zone? {
   claim (result is none) == @zones().all(zone => @shares_area(zone.keep_out()))
 
-  @zones().first_where(zone => not zone.keep_out().overlaps(@bounds()))
+  @zones().first_where(zone => not @overlaps(zone))
 }

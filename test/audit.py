@@ -63,10 +63,30 @@ def keep_out(zone):
     return (x - extra, y - extra, x + zone["width_mm"] + extra, y + zone["height_mm"] + extra)
 
 
+def outline(face):
+    start, slope = face["ridge_start_mm"], face["slope_mm"]
+    return [(0, 0), (face["eave_mm"], 0), (start + face["ridge_mm"], slope), (start, slope)]
+
+
+def shared_area(face, area):
+    """Cuts the face's outline down to the rectangle, a side at a time, and measures what's left."""
+    def sides(corners):
+        return zip(corners, corners[1:] + corners[:1])
+    corners = outline(face)
+    for axis, sign, limit in zip((0, 1, 0, 1), (1, 1, -1, -1), area):
+        kept = []
+        for start, end in sides(corners):
+            before, after = sign * (start[axis] - limit), sign * (end[axis] - limit)
+            if before >= 0:
+                kept.append(start)
+            if before * after < 0:
+                kept.append([a + (b - a) * Fraction(before, before - after) for a, b in zip(start, end)])
+        corners = kept
+    return Fraction(sum(x1 * y2 - x2 * y1 for (x1, y1), (x2, y2) in sides(corners)), 2)
+
+
 def check_clear(face, areas):
-    eave, slope = face["eave_mm"], face["slope_mm"]
-    start, clear = face["ridge_start_mm"], face["clear_edges_mm"]
-    corners = [(0, 0), (eave, 0), (start + face["ridge_mm"], slope), (start, slope)]
+    slope, clear, corners = face["slope_mm"], face["clear_edges_mm"], outline(face)
     sides = [(corners[1], corners[2], clear["right"]), (corners[3], corners[0], clear["left"])]
     for left, bottom, right, top in areas:
         assert clear["eave"] <= bottom and top <= slope - clear["ridge"]
@@ -460,6 +480,11 @@ def mend_slips(design):
             if 0 < record[field] < 100:
                 expect_refusal(design, "inches", rf"faces\[{number}\]\S+{field}: .* 100 .* millimeters")
                 record[field] = 100
+    for number, face in enumerate(design["faces"]):
+        for zones in (face["obstacles"], face["paths"]):
+            for zone in [zone for zone in zones if shared_area(face, keep_out(zone)) == 0]:
+                expect_refusal(design, "stray", rf"faces\[{number}\]: {zone['name']} is outside this face")
+                zones.remove(zone)
 
 
 def audit(design, best=None, most=None):
@@ -624,7 +649,7 @@ if __name__ == "__main__":
     between = random.Random(2).randint
     counts = [audit(random_design(between)) for _ in range(150)]
     assert sum(count > 0 for count in counts) > 100, "too few designs were planned to show much"
-    assert slips["inches"] > 50, slips
+    assert slips["inches"] > 50 and slips["stray"] > 50, slips
     assert sum(audit(odd_design(between)) > 0 for _ in range(40)) > 25
     assert audit(largest_design(between)) > 3000
     best = [[10]] * 600 + [[11, 10]] * 142 + [[9, 9]] + [[]] * 457
