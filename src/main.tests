@@ -1,4 +1,5 @@
 // These tests run the real main on a simulated machine.
+import file_details
 import json
 import server/scenarios {
   CommandResult, check_all_or_nothing, check_concurrent, read_file, run_command, write_file,
@@ -946,4 +947,16 @@ test "a design that's just inside each limit gets a set, and no warning" with sc
     Wrote roof-1.svg, roof-2.svg, wiring.svg, parts.svg, parts.csv, all.html.
 
     """)
+}
+
+fn mode_of(name: Str) -> Int {
+  (file_details.metadata("set/{name}", follow: false) else panic("the set has that file")).mode
+}
+
+test "files that were made private stay private" with scenarios {
+  with_earlier_set(() => {
+    for name in names_in_set(2) { file_details.chmod("set/{name}", 0o600) }
+    expect run_command("smaller.json set").exit_code == 0
+    for name in names_in_set(2) { expect mode_of(name) == 0o600 }
+  })
 }
