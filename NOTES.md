@@ -31,6 +31,7 @@
     lacks the 25% margin.
 17. No set is written with a clear path of 1 to 99 mm, or an obstacle or path that's wholly off its
     face.
+18. Running it again never lets anyone read a file that I'd made private.
 
 ## Other rules that a user would notice
 - The set has one inverter, with one chain on each input. Panels that it can't take are left off,
@@ -77,5 +78,8 @@
 - A file counts as part of an earlier set if it has one of the set's names and the review mark, even
   if someone has edited it. A roof sheet also has to have the number in its title that it has in its
   name. .DS_Store and Thumbs.db are removed with the set.
+- A file that's new to the set is kept from the group, or from others, if any file of the earlier
+  set was, even one that's now dropped. .DS_Store and Thumbs.db don't count. Whoever can't read a
+  file can't write it either.
 - The folder is made if it's missing, but its parent has to exist. It can't be a link, or the folder
   that the command is run in.

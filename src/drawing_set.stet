@@ -1,11 +1,14 @@
 // The files of a drawing set, and the folder that holds them.
+import file_details
 import file_trees
 import io
 import markup
 import system
+import unix { Process }
 import ./parts
 import ./parts_sheet
 import ./plan { Plan }
+import ./privacy { Readers }
 import ./read_back
 import ./roof_sheet
 import ./sheet { Sheet }
@@ -98,6 +101,33 @@ fn foreign_entry(folder: Path) -> Text? {
   none
 }
 
+// With one, a mode's group bits are for whoever is on the list. A new set doesn't keep it.
+fn has_access_list(path: Path) -> Bool {
+  file = io.open(path)
+  names = file_details.attributes(file) catch io.Error { reason: :unsupported, .. } { return false }
+  names.any(name => name == "system.posix_acl_access".bytes)
+}
+
+// Who can read each file of the earlier set.
+fn earlier_readers(folder: Path) -> Map<Text, Readers> {
+  var found = Map<Text, Readers>()
+  top = file_details.metadata(folder, follow: false) else return found
+
+  // The new folder keeps this one's mode. If a list kept people out, the files have to do that now.
+  is_shut = has_access_list(folder) and (top.mode & 0o055) != 0o055
+  for name in io.list_names(folder).filter(name => is_document_name(name)) {
+    path: Path = "{folder}/{name}"
+    file = file_details.metadata(path, follow: false) else continue
+
+    // A new file gets this program's group, or one that's inherited, as the folder's own was.
+    is_same_group = file.group == Process.group() and file.group == top.group
+    mode = if is_shut { 0o600 } else { file.mode }
+    found[name] = Readers.of(mode, is_same_group and not has_access_list(path))
+  }
+
+  found
+}
+
 pub data FolderInUse { name: Text }
 
 // The folder is replaced whole, so that it never has one plan's drawings and another's parts list.
@@ -115,8 +145,11 @@ pub fn save(folder: Path, all: [Document]) {
   }
 
   file_trees.save_tree_with(folder, options, (edit tree) => {
+    // By now no other run is saving, and a set that a killed run had moved aside has been put back.
+    earlier = earlier_readers(folder)
     for document in all {
-      tree.add_file(document.name, fill: add => add(document.contents))
+      mode = privacy.mode_for(document.name, earlier)
+      tree.add_file(document.name, mode, fill: add => add(document.contents))
     }
   })
 }

@@ -1023,20 +1023,21 @@ test "a file manager's private file doesn't make a new sheet private" with scena
 
 // On a disk that can't swap two folders, such as NFS, the set is missing for a moment.
 test "files stay private if another run overlaps this one, or follows its kill" with scenarios {
-  (can_swap, is_killed, operation) = (each(true, false), each(true, false), each(1..=150))
-  with_earlier_set(() => {
+  (can_swap, is_killed, operation) = (each(true, false), each(true, false), each(1..=200))
+  with_design(with_faces(1), () => {
+    expect run_command("house.json set").exit_code == 0
     scenarios.main_host().edit_disk(disk => { disk.supports_swaps = can_swap })
-    for name in names_in_set(2) { file_details.chmod("set/{name}", 0o600) }
-    write_file("larger.json", with_faces(3))
+    for name in names_in_set(1) { file_details.chmod("set/{name}", 0o600) }
+    write_file("larger.json", with_faces(2))
     (_, meanwhile) = sim.pause_at_file_operation(
       operation,
       1m,
-      () => run_command("smaller.json set"),
+      () => run_command("house.json set"),
       process => if is_killed { sim.kill(process) } else { _ = run_command("larger.json set") },
     )
 
-    if operation == 150 { expect meanwhile is none }  // So no operation was left out.
+    if operation == 200 { expect meanwhile is none }  // So no operation was left out.
     expect run_command("larger.json set").exit_code == 0
-    for name in names_in_set(3) { expect mode_of(name) == 0o600 }
+    for name in names_in_set(2) { expect mode_of(name) == 0o600 }
   })
 }

@@ -12,10 +12,10 @@ def modes_after_run(design, names):
     return [os.stat("set/" + name).st_mode & 0o777 for name in names]
 
 
-def share_with_one_user(path):
-    """Does what `chmod 600` and `setfacl -m u:50:r` do, which shows as 640."""
-    rights = {0x01: 6, 0x02: 4, 0x04: 0, 0x10: 4, 0x20: 0}  # owner, user, group, mask and others
-    entries = [struct.pack("<HHi", tag, rights[tag], 50 if tag == 0x02 else -1) for tag in rights]
+def share_with_one_user(path, own, shared):
+    """Does what `chmod go=` and `setfacl -m u:50:r` do. The mode shows `shared` for the group."""
+    rights = {1: own, 2: shared, 4: 0, 16: shared, 32: 0}  # owner, user, group, mask and others
+    entries = [struct.pack("<HHi", tag, rights[tag], 50 if tag == 2 else -1) for tag in rights]
     os.setxattr(path, "system.posix_acl_access", struct.pack("<I", 2) + b"".join(entries))
 
 
@@ -31,9 +31,11 @@ assert modes_after_run(design, [".", "all.html", "parts.csv", "wiring.svg", "roo
     0o700, 0o600, 0o640, 0o644, 0o600]
 
 try:
-    share_with_one_user("set/wiring.svg")
+    share_with_one_user("set/wiring.svg", 6, 4)
 except OSError as error:
     assert error.errno == errno.ENOTSUP, error
     print("This disk has no access lists, so they weren't tried.")
 else:
     assert modes_after_run(design, ["wiring.svg", "parts.svg"]) == [0o600, 0o644]
+    share_with_one_user("set", 7, 5)
+    assert modes_after_run(design, ["parts.csv", "parts.svg"]) == [0o600, 0o600]
