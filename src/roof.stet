@@ -45,6 +45,9 @@ pub fn Zone.area(self) -> Rect {
 
 // Its area, with the clearance added on every side.
 pub fn Zone.keep_out(self) -> Rect {
+  claim result.left == @x_mm - @clearance_mm and result.width() == @width_mm + 2 * @clearance_mm
+  claim result.bottom == @y_mm - @clearance_mm and result.height() == @height_mm + 2 * @clearance_mm
+
   area = @area()
   Rect {
     left: area.left - @clearance_mm,
@@ -64,7 +67,11 @@ pub data ClearPath {
   clearance_mm: Margin = 0,
 }
 
+// The rules for paths are stated in terms of their zones, so this has a claim of its own.
 pub fn ClearPath.zone(self) -> Zone {
+  claim (result.x_mm, result.y_mm, result.width_mm, result.height_mm, result.clearance_mm)
+    == (@x_mm, @y_mm, @width_mm, @height_mm, @clearance_mm)
+
   Zone {
     name: @name,
     x_mm: @x_mm,
@@ -96,7 +103,11 @@ pub data Face {
 // Only for a design that has yearly figures.
 pub fn Face.figure(self) -> KwhPerKw { @yearly_kwh_per_kw else panic("every face has a figure") }
 
-pub fn Face.zones(self) -> List<Zone> { @obstacles + @paths.map(path => path.zone()) }
+pub fn Face.zones(self) -> List<Zone> {
+  claim @obstacles.all(zone => result.has(zone)) and @paths.all(path => result.has(path.zone()))
+
+  @obstacles + @paths.map(path => path.zone())
+}
 
 fn Face.ridge_length(self) -> Margin { @ridge_mm else @eave_mm }
 
