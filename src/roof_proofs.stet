@@ -23,9 +23,6 @@ proof fn reaches_in_if_shared(face: Face, area: Rect, point: FinePoint) {
   claim reaches_in(face, area)
 
   spec (low, high) = (max(area.bottom, 0), min(area.top, face.slope_mm))
-  prove low * point.parts < point.y < high * point.parts
-  prove past_left(face, area, point.y, point.parts) > 0
-  prove past_right(face, area, point.y, point.parts) > 0
   is_above_an_end(area.right * face.slope_mm, face.ridge_left(), low, high, point.y, point.parts)
   is_above_an_end(
     (face.eave_mm - area.left) * face.slope_mm,
@@ -67,8 +64,6 @@ proof fn shares_if_reaches_in(face: Face, area: Rect) {
   claim face.shares_area(area)
 
   spec (low, high) = (max(area.bottom, 0), min(area.top, face.slope_mm))
-  has_width(face, low, 1)
-  has_width(face, high, 1)
   spec weights = both_positive(
     past_left(face, area, low, 1),
     past_right(face, area, low, 1),
@@ -76,16 +71,7 @@ proof fn shares_if_reaches_in(face: Face, area: Rect) {
     past_right(face, area, high, 1),
   )
   spec (y, parts) = (weights.low * low + weights.high * high, weights.low + weights.high)
-  prove low * parts < y < high * parts
   shares_at_height(face, area, y, parts)
-}
-
-proof fn has_width(face: Face, y: Int, parts: Int) {
-  require parts > 0, 0 <= y <= face.slope_mm * parts
-
-  spec width =
-    face.eave_mm * (face.slope_mm * parts - y) + (face.ridge_right() - face.ridge_left()) * y
-  claim width >= 0 and if 0 < y < face.slope_mm * parts { width > 0 }
 }
 
 // The point is halfway across what they share at that height.
@@ -95,12 +81,10 @@ proof fn shares_at_height(face: Face, area: Rect, y: Int, parts: Int) {
   require past_left(face, area, y, parts) > 0, past_right(face, area, y, parts) > 0
   claim face.shares_area(area)
 
-  has_width(face, y, parts)
   spec scale = face.slope_mm * parts
   spec left = max(area.left * scale, y * face.ridge_left())
   spec right =
     min(area.right * scale, face.eave_mm * scale - y * (face.eave_mm - face.ridge_right()))
-  prove left < right
   prove face.shares_point(area, FinePoint {
     x: left + right,
     y: 2 * face.slope_mm * y,
