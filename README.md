@@ -23,10 +23,22 @@ elsewhere before you add prices. It refuses a folder that has anything else in i
 starts writing. It exits with 1 if no system is possible, 2 for a mistake in the input, and 3 if it
 can't write the folder.
 
+**Files that you make private stay private.** If the group or others couldn't read a file of the
+earlier set, they can't read the one that replaces it, nor any file that's new to the set. The rest
+get the usual permissions. Every file but parts.csv shows your title, and all.html has every sheet,
+so make them all private, as with `chmod 600 drawings/*`, while no run is saving.
+
+A new set doesn't keep a group or an access list that you gave a file or the folder. So a file that
+was kept from the group or from others comes back for you alone, if it had an access list, or if its
+group or the folder's wasn't your own. So do all the files, if the folder had an access list and
+wasn't open to both. Only Linux's access lists are noticed, and not one that keeps a single user
+from a file that everyone else can read, or one that the folder above passes on to new files.
+
 ## Describing your house
 Copy [examples/house.json](examples/house.json), and put in your own figures. Distances are whole
 millimeters (an inch is 25.4), measured along the roof's surface. As you face a roof from the
-ground, x goes right from the left end of its eave, and y goes up the slope.
+ground, x goes right from the left end of its eave, even on a hip, and y goes up the slope.
+**Temperatures are Celsius,** in whole degrees from -90 to 120.
 
 **List your best face first,** then your next best, and so on. Unless you give yearly figures (see
 below), the program knows nothing of sun or shade, and wires the most panels that it can. Among the
@@ -38,7 +50,7 @@ you want none on a face, leave it out.
 |-|-|
 | `target_kwh` | optional: what you use in a year, a whole number from 1 to 1,000,000. It needs every face's `yearly_kwh_per_kw` |
 | **temperatures** | |
-| `coldest_c` | the record low where you live |
+| `coldest_c` | the record low where you live, in °C. One above 0 gets a warning |
 | `hottest_panel_c` | the hottest that a panel gets, often 35 °C above the record high |
 | **panel** | |
 | `model`, `length_mm`, `width_mm`, `watts` | from the data sheet |
@@ -48,7 +60,7 @@ you want none on a face, leave it out.
 | **inverter** | |
 | `model`, `max_volts` | its name, and its maximum DC voltage |
 | `tracking_min_volts`, `tracking_max_volts` | its MPPT range. If its start-up voltage is above the minimum, use that |
-| `inputs`, `max_isc` | the number of MPPT inputs, and the short-circuit amps that each can take |
+| `inputs`, `max_isc` | the number of MPPT inputs, and the short-circuit amps that each can take. You get a warning if that's less than `isc` × 1.25 |
 | `max_panel_watts` | the most DC power that may be connected |
 | **mounting** | |
 | `rail_length_mm` | the length that rails are sold in. If that's so short that a cut piece would have no foot on a rafter, the design is refused with exit code 2, and the message names the first such face |
@@ -59,10 +71,35 @@ you want none on a face, leave it out.
 | `name`, `eave_mm`, `slope_mm` | the length of the eave, and the distance straight up the roof to the ridge |
 | `ridge_mm`, `ridge_start_mm` | optional, for a hip or a valley: the ridge's length (0 for a triangle), and the x of its left end if it isn't centered |
 | `rafters` | `first_mm`, the x of the leftmost rafter's center, and `spacing_mm` |
-| `clear_edges_mm` | the width of the clear path along the `eave`, `ridge`, `left` and `right` edges |
-| `obstacles`, `paths` | optional lists of rectangles to keep off. Each has a `name`, the `x_mm` and `y_mm` of its lower left corner, `width_mm`, `height_mm` and an optional `clearance_mm` all around |
+| `clear_edges_mm` | the width of the clear path along the `eave`, `ridge`, `left` and `right` edges. Each is 0, or at least 100 |
+| `obstacles`, `paths` | optional lists of rectangles to keep off. Each has a `name`, the `x_mm` and `y_mm` of its lower left corner, `width_mm`, `height_mm` and an optional `clearance_mm` all around. A path is at least 100 each way, and both kinds have to overlap their face |
 | `yearly_kwh_per_kw` | optional: what 1 kW of panels makes there in a year, shade included, from a solar calculator. It's a whole number from 1 to 3,000. Give it for every face or for none |
 | `whole_rows` | optional, `true` or `false` (the default). Make it `true` to have this face's chains end where a row ends |
+
+## Slips that it catches
+These get a warning, just before the summary's first blank line and at the top of the wiring
+diagram. Neither changes the plan or the exit code.
+
+    Check the record low: 10 °C is 50 °F.
+    Check the current: with a 25% margin it's 17.38 A, and an input takes 13.90 A.
+
+- **A `coldest_c` above 0,** in case you meant Fahrenheit. It's shown to the nearest whole °F.
+- **An `isc` × 1.25 that's more than `max_isc`,** since bright sun gives more than the data sheet
+  says. They're compared exactly, and shown rounded up to 0.01 A. If `isc` itself is more, no system
+  is possible.
+
+These have the design refused, with exit code 2, and leave an earlier set as it was.
+- **A clear path under 100 mm,** in case you meant inches. Each of `clear_edges_mm` has to be 0, or
+  from 100 to 100,000, and a path's `width_mm` and `height_mm` from 100 to 100,000. Obstacles and
+  clearances may be smaller.
+- **An obstacle or a path that's off its face.** With its clearance, it has to share some area with
+  the face's outline, whatever the shape. Touching isn't enough.
+
+**These aren't caught,** and can give you an unsafe set:
+- a Fahrenheit low of 0 or less
+- a path of 100 inches or more
+- an obstacle's size or clearance in inches
+- a mismeasured obstacle or path that's still on its face
 
 ## Ending chains where a row ends
 A face's chains are as even as they can be, so two of them often share a row. With `whole_rows`,
@@ -119,12 +156,16 @@ stops with an internal error.
   chain look safe, or a safe one unsafe.
 - The panels' total `watts` and their `isc` are within the inverter's limits. **Those are the data
   sheet's figures, with no margin** for heat, bright sun or the electrical code.
+- The summary has a warning if your record low is above 0, and one if your current lacks the 25%
+  margin. The figures for them are rounded as described above. Their words, that there's none
+  otherwise, and showing them on the wiring diagram are only tested.
 - Each face's panels are in the fewest chains that can hold them. Without `whole_rows`, those differ
   by one panel at most.
 - With `whole_rows`, the breaks move as described above. Each chain on that face ends where a row
   ends, or the program makes a note that it doesn't. Printing the note is only tested.
 
 **Panels and rails**
+- No clear path is 1 to 99 mm wide, and none in `paths` is under 100 mm either way.
 - Every panel has the data sheet's size, and only lies sideways if it's allowed to.
 - Every panel lies on two lines of rail. A line is one rail, or several that are spliced end to end.
 - Each line has at least two feet, all on rafters, within the span and overhang limits. There are no
@@ -156,6 +197,8 @@ has its own input.
 ### Checked on every run
 It's proved that no set is written unless it passes these checks, and that the program writes files
 in no other way. It isn't proved that every design passes them.
+- Every obstacle and path, with its clearance, shares some area with its face, or the design is
+  refused. It's proved that this check is exact, for every shape of face.
 - No panel or rail covers an obstacle, its clearance or a clear path, or goes over an edge.
 - No two panels overlap, and as many are placed as were wired.
 - Each cut piece of rail has a foot on a rafter, or the design is refused. It's proved that this
@@ -180,6 +223,9 @@ in no other way. It isn't proved that every design passes them.
   place of "no system is possible". The message names the first face with such a line.
 - Reading the input, telling an earlier set from your own files, and replacing the folder whole or
   not at all, even in a power cut.
+- Private files stay private. It's proved that the mode that's chosen for a file keeps out the group
+  or others as described above, but finding who could read the earlier set and applying that mode
+  are only tested.
 
 test/audit.py runs the built program on 250 random designs and two very large ones. It works out
 from each design how many panels fit, the best chains and their voltages, and holds the files to
@@ -187,4 +233,5 @@ those. For the design with 1,200 faces, the best chains were worked out by hand.
 test/audit_output.py does the same for 80 designs with yearly figures, and for one with 20 faces and
 power for 200 panels, whose chains were also worked out by hand. test/audit_rows.py does it for 100
 designs with and without `whole_rows`, and for a very large one with it. It takes their rows from
-the roof sheets.
+the roof sheets. Where a random design has a narrow path or an obstacle that's off its face, they
+expect the refusal, and then mend it. test/privacy.py tries permissions on a real disk.
