@@ -7,7 +7,7 @@ import server/scenarios {
 import sim
 import ./design { Design }
 import ./roof { ClearEdges, ClearPath, Face, Rafters, Zone }
-import ./samples { grid, house_json, with_figures, with_grids }
+import ./samples { grid, house_json, with_figures, grid_house }
 import ./units { Volts }
 
 fn with_design(text: Str, scene: fn()) {
@@ -176,9 +176,13 @@ fn house_with(faces: List<Face>, watts: Int, inputs: Int = 4, min_volts: Volts =
   json.encode(given)
 }
 
+// The run prints just this summary, and the wiring diagram has the same warnings.
 fn expect_summary(given: Str, expected: Str) {
   with_design(given, () => {
     expect run_command("house.json set") == CommandResult { stdout: expected }
+    wiring = read_file("set/wiring.svg") else panic("every set has a wiring diagram")
+    warnings = expected.lines().filter(line => line.starts_with("Check "))
+    expect samples.warnings_on(wiring) == warnings.map(line => copy line)
   })
 }
 
@@ -511,20 +515,8 @@ test "yearly figures give an estimate for the system and for each face" with sce
     """)
 }
 
-// A face with room for one row of upright panels.
-fn strip(name: Str, panels: Int, yearly_kwh_per_kw: Int) -> Face {
-  rafters = Rafters { first_mm: 50, spacing_mm: 400 }
-  Face { ..samples.bare_face(500 + 1_154 * panels, 1_730), name, rafters, yearly_kwh_per_kw }
-}
-
-fn with_strips(title: Str, faces: List<Face>, target_kwh: Int? = none) -> Design {
-  var given = Design { ..samples.house(), title, faces, target_kwh }
-  given.panel.allows_landscape = false
-  given
-}
-
 test "the most output is chosen, though it leaves some power unused" with scenarios {
-  var given = with_strips("Gable", [strip("North", 21, 800), strip("South", 21, 1_400)])
+  var given = grid_house("Gable", [grid("North", 1, 21, 800), grid("South", 1, 21, 1_400)])
   given.inverter.max_panel_watts = 9_000
   expect_summary(json.encode(given), """
     FOR INSTALLER REVIEW - NOT FOR CONSTRUCTION
@@ -603,13 +595,13 @@ test "a target that needs a second face takes a shortest chain there" with scena
 
 test "exactly enough meets a target, on the first of two equal faces" with scenarios {
   faces = [
-    strip("Porch", 4, 1_500),
-    strip("North", 12, 900),
-    strip("East", 12, 1_000),
-    strip("West", 12, 1_000),
+    grid("Porch", 1, 4, 1_500),
+    grid("North", 1, 12, 900),
+    grid("East", 1, 12, 1_000),
+    grid("West", 1, 12, 1_000),
   ]
 
-  expect_summary(json.encode(with_strips("Exactly enough", copy faces, 2_430)), """
+  expect_summary(json.encode(grid_house("Exactly enough", copy faces, 2_430)), """
     FOR INSTALLER REVIEW - NOT FOR CONSTRUCTION
     Exactly enough: 6 panels in 1 chain, 2,430 W
     Estimated output: 2,430 kWh a year.
@@ -639,7 +631,8 @@ test "exactly enough meets a target, on the first of two equal faces" with scena
 }
 
 test "a target that's out of reach gets the most output, from the fewest panels" with scenarios {
-  var given = with_strips("One input", [strip("East", 12, 1_000), strip("South", 10, 1_200)], 6_000)
+  var given =
+    grid_house("One input", [grid("East", 1, 12, 1_000), grid("South", 1, 10, 1_200)], 6_000)
   given.inverter.inputs = 1
   expect_summary(json.encode(given), """
     FOR INSTALLER REVIEW - NOT FOR CONSTRUCTION
@@ -685,7 +678,7 @@ test "short rails are judged on the chosen plan, and don't change the choice" wi
 }
 
 test "figures and a target still give exit code 1 where no system is possible" with scenarios {
-  with_design(json.encode(with_strips("Porch", [strip("Porch", 4, 1_500)], each(none, 1))), () => {
+  with_design(json.encode(grid_house("Porch", [grid("Porch", 1, 4, 1_500)], each(none, 1))), () => {
     expect run_command("house.json set") == CommandResult {
       exit_code: 1,
       stderr: "solarset: no system is possible: a chain needs 5 panels on one face, but no face has room for more than 4\n",
@@ -701,7 +694,7 @@ test "a whole_rows that isn't true or false is refused" with scenarios {
 }
 
 test "chains that end in mid-row are named, on a face with whole_rows" with scenarios {
-  given = with_grids([grid("Porch", 1, 16, whole_rows: false), grid("Barn", 2, 20)])
+  given = grid_house("Rows", [grid("Porch", 1, 16), grid("Barn", 2, 20, whole_rows: true)])
   expect_summary(json.encode(given), """
     FOR INSTALLER REVIEW - NOT FOR CONSTRUCTION
     Rows: 56 panels in 6 chains, 22,680 W
@@ -759,7 +752,7 @@ test "chains that already end where a row ends stay as they are" with scenarios 
 }
 
 test "only a face with whole_rows has its breaks moved" with scenarios {
-  given = with_grids([grid("East", 3, 6, whole_rows: false), grid("West", 3, 6)])
+  given = grid_house("Rows", [grid("East", 3, 6), grid("West", 3, 6, whole_rows: true)])
   expect_summary(json.encode(given), """
     FOR INSTALLER REVIEW - NOT FOR CONSTRUCTION
     Rows: 36 panels in 4 chains, 14,580 W
@@ -780,7 +773,7 @@ test "only a face with whole_rows has its breaks moved" with scenarios {
 }
 
 test "each break on a face moves in turn" with scenarios {
-  given = with_grids([grid("South", 5, 6)])
+  given = grid_house("Rows", [grid("South", 5, 6, whole_rows: true)])
   expect_summary(json.encode(given), """
     FOR INSTALLER REVIEW - NOT FOR CONSTRUCTION
     Rows: 30 panels in 3 chains, 12,150 W
@@ -797,7 +790,7 @@ test "each break on a face moves in turn" with scenarios {
 }
 
 test "a row that a path splits is still one row" with scenarios {
-  var given = with_grids([Face { ..grid("South", 3, 6), eave_mm: 8_700 }])
+  var given = grid_house("Rows", [Face { ..grid("South", 3, 6, whole_rows: true), eave_mm: 8_700 }])
   given.faces[0].paths = [samples.path(3_900, 0, 900, 5_326)]
   expect_summary(json.encode(given), """
     FOR INSTALLER REVIEW - NOT FOR CONSTRUCTION
@@ -814,7 +807,7 @@ test "a row that a path splits is still one row" with scenarios {
 }
 
 test "a chain ends in mid-row rather than go over the voltage limit" with scenarios {
-  given = with_grids([grid("South", 3, 7)])
+  given = grid_house("Rows", [grid("South", 3, 7, whole_rows: true)])
   expect_summary(json.encode(given), """
     FOR INSTALLER REVIEW - NOT FOR CONSTRUCTION
     Rows: 21 panels in 2 chains, 8,505 W
@@ -830,18 +823,8 @@ test "a chain ends in mid-row rather than go over the voltage limit" with scenar
     """)
 }
 
-// The summary is just this, and the wiring diagram has the same warnings.
-fn expect_warned(given: Str, expected: Str) {
-  with_design(given, () => {
-    expect run_command("house.json set") == CommandResult { stdout: expected }
-    wiring = read_file("set/wiring.svg") else panic("every set has a wiring diagram")
-    warnings = expected.lines().filter(line => line.starts_with("Check "))
-    expect samples.warnings_on(wiring) == warnings.map(line => copy line)
-  })
-}
-
 test "a record low that may be in Fahrenheit is warned of" with scenarios {
-  expect_warned(house_json.replace(`"inputs": 4`, `"inputs": 1`).replace("-18", "10"), """
+  expect_summary(house_json.replace(`"inputs": 4`, `"inputs": 1`).replace("-18", "10"), """
     FOR INSTALLER REVIEW - NOT FOR CONSTRUCTION
     14 Alder Lane: 15 panels in 1 chain, 6,075 W
     Check the record low: 10 °C is 50 °F.
@@ -862,7 +845,7 @@ test "a record low that may be in Fahrenheit is warned of" with scenarios {
 
 test "a current with no margin is warned of" with scenarios {
   warning = "Check the current: with a 25% margin it's 17.38 A, and an input takes 13.90 A."
-  expect_warned(
+  expect_summary(
     house_json.replace(`"max_isc": 20`, `"max_isc": 13.9`),
     house_summary.replace("10,125 W\n", "10,125 W\n{warning}\n"),
   )
@@ -872,7 +855,7 @@ test "both warnings follow the estimate, with the record low's first" with scena
   var given = with_figures(8_000)
   given.temperatures.coldest_c = 1
   given.inverter.max_isc = 17.37
-  expect_warned(json.encode(given), """
+  expect_summary(json.encode(given), """
     FOR INSTALLER REVIEW - NOT FOR CONSTRUCTION
     14 Alder Lane: 15 panels in 2 chains, 6,075 W
     Estimated output: 8,505 kWh a year.
@@ -932,7 +915,7 @@ test "a design that's just inside each limit gets a set, and no warning" with sc
   given.faces[0].obstacles[1] = samples.zone(3_500, 2_900, 50, 50, 25)
   given.faces[1].paths = [samples.path(5_900, 0, 100, 4_300), samples.path(8_699, 2_150, 600, 100)]
   given.faces[1].obstacles = [samples.zone(1_200, 2_600, 600, 900, 100)]
-  expect_warned(json.encode(given), """
+  expect_summary(json.encode(given), """
     FOR INSTALLER REVIEW - NOT FOR CONSTRUCTION
     14 Alder Lane: 26 panels in 3 chains, 10,530 W
 

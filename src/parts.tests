@@ -1,13 +1,7 @@
-import ./design { Design }
-import ./samples { bare_face, house }
-
-// One face has a row of five panels on spliced rails, and the other has two rows of three.
-fn two_faces() -> Design {
-  Design { ..house(), faces: [bare_face(6_000, 1_800), bare_face(3_600, 3_464)] }
-}
+import ./samples { bare_house }
 
 test "the parts are those that a count by hand gives" {
-  found = lines(Plan(two_faces()))
+  found = lines(Plan(bare_house()))
   expect found.map(line => "{line.item} {line.total} {line.by_face}") == [
     "Panels 11 [5, 6]",
     "Rails 8 [4, 4]",
@@ -32,7 +26,7 @@ Row is csv.Csv {
 }
 
 test "the CSV reads back, and a spreadsheet won't run a model's name" {
-  var given = two_faces()
+  var given = bare_house()
   given.panel.model = "=1+1, \"Pro\""
   rows = csv.decode<Row>(to_csv(Plan(given)), ',')
   expect rows[0] == Row {

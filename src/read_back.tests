@@ -1,17 +1,11 @@
-import ./design { Design }
 import ./plan { Plan }
 import ./roof
-import ./samples { bare_face, house }
+import ./samples { bare_house }
 import ./units { Name }
-
-// One face has 5 panels on 4 rails, and the other has 6 on 4.
-fn two_faces() -> Design {
-  Design { ..house(), faces: [bare_face(6_000, 1_800), bare_face(3_600, 3_464)] }
-}
 
 // Makes one edit to a sound set, at the first place that it can.
 fn agrees_after(name: Str, before: Str, after: Str) -> Bool {
-  var all = drawing_set.documents(Plan(two_faces()))
+  var all = drawing_set.documents(Plan(bare_house()))
   edit document = all.first_where(each => each.name == name) else panic("the set lacks a file")
   (head, some(tail)) = document.contents.cut_text(before) else panic("there's nothing to edit")
   document.contents = "{head}{after}{tail}"
@@ -37,12 +31,12 @@ test "a wrong number is noticed in a key, the wiring diagram and both parts list
 
 test "a missing sheet is noticed" {
   name = each("roof-1.svg", "roof-2.svg", "wiring.svg", "parts.svg", "parts.csv")
-  all = drawing_set.documents(Plan(two_faces()))
+  all = drawing_set.documents(Plan(bare_house()))
   expect not counts_agree(all.filter(document => document.name != name))
 }
 
 fn agrees_with_name(name: Name) -> Bool {
-  var given = two_faces()
+  var given = bare_house()
   given.title = name
   given.panel.model = name
   given.inverter.model = name

@@ -1,4 +1,4 @@
-import ./samples { grid, house, with_figures, with_grids }
+import ./samples { grid, house, with_figures, grid_house }
 
 fn drawn(index: Size) -> Text { draw(Plan(house()), index).svg(1, 1).xml() }
 
@@ -33,7 +33,7 @@ test "a face shows its output if it has a figure and panels" {
 }
 
 test "a face with whole_rows names its chains that end in mid-row" {
-  planned = Plan(with_grids([grid("Porch", 1, 16, whole_rows: false), grid("Barn", 2, 20)]))
+  planned = Plan(grid_house("Rows", [grid("Porch", 1, 16), grid("Barn", 2, 20, whole_rows: true)]))
   expect not draw(planned, 0).svg(1, 1).xml().contains("partway")
 
   svg = draw(planned, 1).svg(1, 1).xml()

@@ -1,6 +1,8 @@
 // Inputs that several modules' tests start from.
 import ./design { Design }
 import ./roof { ClearEdges, ClearPath, Face, Rafters, Zone }
+import ./voltage { ChainLengths }
+import ./wiring { Limits }
 
 pub const house_json: Str = embed "../examples/house.json"
 
@@ -27,6 +29,11 @@ pub fn bare_face(eave_mm: Int, slope_mm: Int) -> Face {
     rafters: Rafters { first_mm: 300, spacing_mm: 600 },
     clear_edges_mm: ClearEdges { eave: 0, ridge: 0, left: 0, right: 0 },
   }
+}
+
+// One face has a row of five panels on four spliced rails, and the other has two rows of three.
+pub fn bare_house() -> Design {
+  Design { ..house(), faces: [bare_face(6_000, 1_800), bare_face(3_600, 3_464)] }
 }
 
 pub fn zone(x_mm: Int, y_mm: Int, width_mm: Int, height_mm: Int, clearance_mm: Int = 0) -> Zone {
@@ -86,18 +93,29 @@ pub fn SampleFace.face(self) -> Face {
 }
 
 // A face with room for these rows of upright panels.
-pub fn grid(name: Str, rows: Int, columns: Int, whole_rows: Bool = true) -> Face {
+pub fn grid(
+  name: Str,
+  rows: Int,
+  columns: Int,
+  yearly_kwh_per_kw: Int? = none,
+  whole_rows: Bool = false,
+) -> Face {
   rafters = Rafters { first_mm: 100, spacing_mm: 400 }
-  Face { ..bare_face(700 + 1_154 * columns, 100 + 1_742 * rows), name, rafters, whole_rows }
+  face = bare_face(700 + 1_154 * columns, 100 + 1_742 * rows)
+  Face { ..face, name, rafters, yearly_kwh_per_kw, whole_rows }
 }
 
 // The example's equipment, whose chains have 5 to 13 panels, with six inputs and no landscape rows.
-pub fn with_grids(faces: List<Face>) -> Design {
-  var given = Design { ..house(), title: "Rows", faces }
+pub fn grid_house(title: Str, faces: List<Face>, target_kwh: Int? = none) -> Design {
+  var given = Design { ..house(), title, faces, target_kwh }
   given.panel.allows_landscape = false
   given.inverter.inputs = 6
   given.inverter.max_panel_watts = 25_000
   given
+}
+
+pub fn limits(shortest: Size, longest: Size, chains: Size = 9, panels: Size = 999) -> Limits {
+  Limits { lengths: ChainLengths { shortest, longest }, chains, panels }
 }
 
 // The texts on a sheet that are warnings, as a reader sees them.

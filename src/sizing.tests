@@ -1,6 +1,4 @@
-fn limits(shortest: Size, longest: Size, chains: Size = 9, panels: Size = 40) -> Limits {
-  Limits { lengths: ChainLengths { shortest, longest }, chains, panels }
-}
+import ./samples { limits }
 
 fn site(capacity: Size, panel_wh: Size) -> Site { Site { capacity, panel_wh } }
 fn counts(choice: Choice) -> List<Size> { choice.shares.map(share => share.panels) }

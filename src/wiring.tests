@@ -1,6 +1,4 @@
-fn limits(shortest: Size, longest: Size, chains: Size = 9, panels: Size = 999) -> Limits {
-  Limits { lengths: ChainLengths { shortest, longest }, chains, panels }
-}
+import ./samples { limits }
 
 // Gives the sizes of each face's chains, and why it's short of panels.
 fn wired(capacities: [Size], given: Limits) -> List<(List<Int>, Shortfall?)> {
