@@ -1,4 +1,4 @@
-import ./samples { house, house_json, with_figures }
+import ./samples { house, house_json, house_with_figures }
 
 fn verdict(source: Str) -> Text {
   _ = parse(source) catch e { return e.message }
@@ -79,7 +79,7 @@ test "a yearly figure and a target are whole numbers in their ranges" {
   (place, figure, most) =
     each(("faces[1].yearly_kwh_per_kw", ":1100", 3_000), ("target_kwh", ":8000", 1_000_000))
 
-  source = json.encode(with_figures(8_000))
+  source = json.encode(house_with_figures(8_000))
   for inside in [1, most] {
     expect verdict(source.replace(figure, ":{inside}")) == "accepted"
   }
@@ -93,36 +93,36 @@ test "a yearly figure and a target are whole numbers in their ranges" {
 }
 
 test "a null counts as left out" {
-  source = json.encode(with_figures(8_000)).replace(":8000", ":null")
-  expect parse(source) == with_figures()
+  source = json.encode(house_with_figures(8_000)).replace(":8000", ":null")
+  expect parse(source) == house_with_figures()
   expect verdict(source.replace(":1100", ":null"))
     == "faces[1]: West hip needs yearly_kwh_per_kw, as another face has it"
 }
 
 test "the first face that lacks a figure is named" {
-  var given = with_figures(west: none)
+  var given = house_with_figures(west: none)
   given.faces.push(samples.bare_face(900, 900))
   expect verdict(json.encode(given))
     == "faces[1]: West hip needs yearly_kwh_per_kw, as another face has it"
-  expect verdict(json.encode(with_figures(south: none)))
+  expect verdict(json.encode(house_with_figures(south: none)))
     == "faces[0]: South needs yearly_kwh_per_kw, as another face has it"
-  expect verdict(json.encode(with_figures(8_000, none, none)))
+  expect verdict(json.encode(house_with_figures(8_000, none, none)))
     == "faces[0]: South needs yearly_kwh_per_kw, as there's a target_kwh"
 }
 
-fn sized(take given: Design, faces: Size, watts: Int) -> Text {
+fn sized_json(take given: Design, faces: Size, watts: Int) -> Text {
   given.faces = List.filled(faces, given.faces[0])
   given.inverter.max_panel_watts = watts
   json.encode(given)
 }
 
 test "only a design with figures is limited to 20 faces and 200 panels" {
-  expect verdict(sized(with_figures(), 20, 201 * 405 - 1)) == "accepted"
-  expect verdict(sized(with_figures(), 21, 200 * 405))
+  expect verdict(sized_json(house_with_figures(), 20, 201 * 405 - 1)) == "accepted"
+  expect verdict(sized_json(house_with_figures(), 21, 200 * 405))
     == "faces: a design with yearly_kwh_per_kw can have up to 20 faces"
-  expect verdict(sized(with_figures(), 20, 201 * 405))
+  expect verdict(sized_json(house_with_figures(), 20, 201 * 405))
     == "inverter.max_panel_watts: in a design with yearly_kwh_per_kw, it can cover up to 200 panels"
-  expect verdict(sized(house(), 21, 201 * 405)) == "accepted"
+  expect verdict(sized_json(house(), 21, 201 * 405)) == "accepted"
 }
 
 test "whole_rows is true or false, and false if it's left out" {
@@ -154,7 +154,7 @@ const path_sizes = [
 ]
 
 // The example on one line, with this figure for the last field of that name, which is West hip's.
-fn with_last(field: Str, figure: Str) -> Text {
+fn last_field_json(field: Str, figure: Str) -> Text {
   source = json.encode(house())
   rest = source.split_text("\"{field}\":").list().last() else panic("a split has a part")
   start = source.size - rest.size
@@ -166,13 +166,13 @@ test "every size of a clear path is at least 100 mm, or 0 along an edge" {
   (record, field, rule) = each(path_sizes)
   size = each(List.filled_by(103, i => i - 1) + [100_000, 100_001])
   is_allowed = 100 <= size <= 100_000 or (size == 0 and record == "clear_edges_mm")
-  expect verdict(with_last(field, "{size}"))
+  expect verdict(last_field_json(field, "{size}"))
     == if is_allowed { "accepted" } else { "faces[1].{record}.{field}: line 1: {rule}" }
 }
 
 test "a clear path with a fraction of an inch is still told its limit and its unit" {
   (record, field, rule) = each(path_sizes)
-  expect verdict(with_last(field, "17.5"))
+  expect verdict(last_field_json(field, "17.5"))
     == "faces[1].{record}.{field}: line 1: must be a whole number, and {rule}"
 }
 
@@ -180,5 +180,5 @@ test "obstacles and clearances may be smaller than a clear path" {
   size = each(1, 99)
   expect complaint("150,", "{size},") == "accepted"
   expect complaint(`"clearance_mm": 100`, "\"clearance_mm\": {size}") == "accepted"
-  expect verdict(with_last("clearance_mm", "{size}")) == "accepted"
+  expect verdict(last_field_json("clearance_mm", "{size}")) == "accepted"
 }

@@ -88,7 +88,7 @@ fn record_low_warnings(celsius: Int) -> List<Text> {
 
 test "every record low above 0 is warned of, and no other" {
   celsius = each(-90..=120)
-  var given = samples.with_figures(8_000)
+  var given = samples.house_with_figures(8_000)
   given.temperatures = design.Temperatures { coldest_c: celsius, hottest_panel_c: 120 }
   expect_warnings(given, record_low_warnings(celsius))
 }

@@ -7,11 +7,12 @@ import server/scenarios {
 import sim
 import ./design { Design }
 import ./roof { ClearEdges, ClearPath, Face, Rafters, Zone }
-import ./samples { grid, house_json, with_figures, grid_house }
+import ./samples { grid, house_json, house_with_figures, grid_house }
 import ./units { Volts }
 
-fn with_design(text: Str, scene: fn()) {
-  scenarios.run(main, autostart: false, files: [("house.json", text)], scene)
+// Plays a scene on a machine that has just this design, as house.json.
+fn play(design_json: Str, scene: fn()) {
+  scenarios.run(main, autostart: false, files: [("house.json", design_json)], scene)
 }
 
 const house_summary = """
@@ -32,13 +33,13 @@ const house_summary = """
   """
 
 test "the example is planned and summed up" with scenarios {
-  with_design(house_json, () => {
+  play(house_json, () => {
     expect run_command("house.json set") == CommandResult { stdout: house_summary }
   })
 }
 
 test "panels that are left off are accounted for" with scenarios {
-  with_design(house_json.replace(`"inputs": 4`, `"inputs": 1`), () => {
+  play(house_json.replace(`"inputs": 4`, `"inputs": 1`), () => {
     printed = run_command("house.json set").stdout
     expect printed.contains("6 panels left off, as the inverter has no free input.")
     expect printed.contains("West hip: 0 panels\n")
@@ -46,7 +47,7 @@ test "panels that are left off are accounted for" with scenarios {
 }
 
 test "equipment that can't work together gives exit code 1" with scenarios {
-  with_design(house_json.replace("13.9", "21"), () => {
+  play(house_json.replace("13.9", "21"), () => {
     expect run_command("house.json set") == CommandResult {
       exit_code: 1,
       stderr: "solarset: no system is possible: the panel's isc of 21.00 A is more than the inverter's max_isc of 20.00 A\n",
@@ -55,7 +56,7 @@ test "equipment that can't work together gives exit code 1" with scenarios {
 }
 
 test "a design that can't be read gives exit code 2" with scenarios {
-  with_design(house_json.replace("South", " "), () => {
+  play(house_json.replace("South", " "), () => {
     expect run_command("house.json set") == CommandResult {
       exit_code: 2,
       stderr: "solarset: house.json: faces[0].name: line 34: can't be blank\n",
@@ -67,8 +68,8 @@ test "a design that can't be read gives exit code 2" with scenarios {
 }
 
 // There's a set for the example, and a second design with one panel fewer.
-fn with_earlier_set(scene: fn()) {
-  with_design(house_json, () => {
+fn play_on_earlier_set(scene: fn()) {
+  play(house_json, () => {
     expect run_command("house.json set").exit_code == 0
     write_file("smaller.json", house_json.replace("15000", "10000"))
     scene()
@@ -76,7 +77,7 @@ fn with_earlier_set(scene: fn()) {
 }
 
 test "a new set replaces an earlier one" with scenarios {
-  with_earlier_set(() => {
+  play_on_earlier_set(() => {
     expect run_command("smaller.json set").exit_code == 0
     expect read_file("set/parts.csv") is some(text) and text.contains(",24,")
   })
@@ -84,7 +85,7 @@ test "a new set replaces an earlier one" with scenarios {
 
 test "a set that has been opened in a file manager can still be replaced" with scenarios {
   name = each(".DS_Store", "Thumbs.db")
-  with_earlier_set(() => {
+  play_on_earlier_set(() => {
     write_file("set/{name}", "thumbnails")
     expect run_command("smaller.json set").exit_code == 0
   })
@@ -92,7 +93,7 @@ test "a set that has been opened in a file manager can still be replaced" with s
 
 test "a folder with other files in it is left alone" with scenarios {
   name = each("quote.pdf", "parts.csv")
-  with_earlier_set(() => {
+  play_on_earlier_set(() => {
     write_file("set/{name}", "mine")
     expect run_command("smaller.json set") == CommandResult {
       exit_code: 3,
@@ -105,7 +106,7 @@ test "a folder with other files in it is left alone" with scenarios {
 
 test "a sheet that was kept under another name isn't removed with the set" with scenarios {
   name = each("roof-1", "roof-01.svg", "roof-0.svg", "roof-1.svg.bak", "roof-2026.svg")
-  with_earlier_set(() => {
+  play_on_earlier_set(() => {
     sheet = read_file("set/roof-1.svg") else panic("every set has a first roof")
     write_file("set/{name}", sheet)
     expect run_command("smaller.json set").exit_code == 3
@@ -115,8 +116,8 @@ test "a sheet that was kept under another name isn't removed with the set" with 
 
 type FaceCount = Int where 1 <= it <= 12
 
-fn with_faces(count: FaceCount) -> Text {
-  house_with(List.filled(count, small("South")), watts: 4_100)
+fn small_faces_json(count: FaceCount) -> Text {
+  json.encode(house_with_faces(List.filled(count, small("South")), watts: 4_100))
 }
 
 fn names_in_set(faces: FaceCount) -> List<Text> {
@@ -130,9 +131,9 @@ test "a run removes all that the last run wrote, and no copy that someone has ma
   copied: u8,
   beyond: u8,
 ) with scenarios {
-  with_design(with_faces(earlier), () => {
+  play(small_faces_json(earlier), () => {
     expect run_command("house.json set").exit_code == 0
-    write_file("later.json", with_faces(later))
+    write_file("later.json", small_faces_json(later))
     expect run_command("later.json set").exit_code == 0
     written = names_in_set(later)
     for name in names_in_set(earlier) {
@@ -149,36 +150,41 @@ test "a run removes all that the last run wrote, and no copy that someone has ma
 }
 
 test "whatever fails, the folder has the old set or the new one" with scenarios {
-  with_earlier_set(() => check_all_or_nothing("smaller.json set"))
+  play_on_earlier_set(() => check_all_or_nothing("smaller.json set"))
 }
 
 test "two runs at once leave one whole set" with scenarios {
-  with_earlier_set(() => check_concurrent("smaller.json set", "house.json set", busy: [
+  play_on_earlier_set(() => check_concurrent("smaller.json set", "house.json set", busy: [
     "it's busy",
   ]))
 }
 
 // In the designs below, a small face has room for 10 panels and a large one for 21.
-fn face_with_paths(name: Str, eave_mm: Int, slope_mm: Int) -> Face {
+fn face_with_clear_edges(name: Str, eave_mm: Int, slope_mm: Int) -> Face {
   clear_edges_mm = ClearEdges { eave: 300, ridge: 460, left: 460, right: 460 }
   Face { ..samples.bare_face(eave_mm, slope_mm), name, clear_edges_mm }
 }
 
-fn small(name: Str) -> Face { face_with_paths(name, 7_000, 4_300) }
-fn large(name: Str) -> Face { face_with_paths(name, 11_400, 5_600) }
+fn small(name: Str) -> Face { face_with_clear_edges(name, 7_000, 4_300) }
+fn large(name: Str) -> Face { face_with_clear_edges(name, 11_400, 5_600) }
 
-fn house_with(faces: List<Face>, watts: Int, inputs: Int = 4, min_volts: Volts = 120) -> Text {
+fn house_with_faces(
+  faces: List<Face>,
+  watts: Int,
+  inputs: Int = 4,
+  min_volts: Volts = 120,
+) -> Design {
   var given = samples.house()
   given.faces = faces
   given.inverter.max_panel_watts = watts
   given.inverter.inputs = inputs
   given.inverter.tracking_min_volts = min_volts
-  json.encode(given)
+  given
 }
 
 // The run prints just this summary, and the wiring diagram has the same warnings.
 fn expect_summary(given: Str, expected: Str) {
-  with_design(given, () => {
+  play(given, () => {
     expect run_command("house.json set") == CommandResult { stdout: expected }
     wiring = read_file("set/wiring.svg") else panic("every set has a wiring diagram")
     warnings = expected.lines().filter(line => line.starts_with("Check "))
@@ -187,8 +193,8 @@ fn expect_summary(given: Str, expected: Str) {
 }
 
 test "the first face takes all the power if it has the room" with scenarios {
-  given = house_with([small("South"), large("North")], watts: 4_100)
-  expect_summary(given, """
+  given = house_with_faces([small("South"), large("North")], watts: 4_100)
+  expect_summary(json.encode(given), """
     FOR INSTALLER REVIEW - NOT FOR CONSTRUCTION
     14 Alder Lane: 10 panels in 1 chain, 4,050 W
 
@@ -206,8 +212,8 @@ test "the first face takes all the power if it has the room" with scenarios {
 }
 
 test "the first face gets more, though that takes a second chain there" with scenarios {
-  given = house_with([large("South"), large("North")], watts: 7_500)
-  expect_summary(given, """
+  given = house_with_faces([large("South"), large("North")], watts: 7_500)
+  expect_summary(json.encode(given), """
     FOR INSTALLER REVIEW - NOT FOR CONSTRUCTION
     14 Alder Lane: 18 panels in 2 chains, 7,290 W
 
@@ -227,8 +233,8 @@ test "the first face gets more, though that takes a second chain there" with sce
 }
 
 test "the first face gives up just enough for a chain that raises the total" with scenarios {
-  given = house_with([large("South"), large("North")], watts: 9_000)
-  expect_summary(given, """
+  given = house_with_faces([large("South"), large("North")], watts: 9_000)
+  expect_summary(json.encode(given), """
     FOR INSTALLER REVIEW - NOT FOR CONSTRUCTION
     14 Alder Lane: 22 panels in 3 chains, 8,910 W
 
@@ -249,8 +255,8 @@ test "the first face gives up just enough for a chain that raises the total" wit
 }
 
 test "what the first face can't hold goes to the second before the third" with scenarios {
-  given = house_with([large("South"), small("West"), large("North")], watts: 11_400)
-  expect_summary(given, """
+  given = house_with_faces([large("South"), small("West"), large("North")], watts: 11_400)
+  expect_summary(json.encode(given), """
     FOR INSTALLER REVIEW - NOT FOR CONSTRUCTION
     14 Alder Lane: 28 panels in 3 chains, 11,340 W
 
@@ -274,8 +280,8 @@ test "what the first face can't hold goes to the second before the third" with s
 }
 
 test "the first face gets the chains when they have to be long" with scenarios {
-  given = house_with([large("South"), large("North")], watts: 8_100, min_volts: 220)
-  expect_summary(given, """
+  given = house_with_faces([large("South"), large("North")], watts: 8_100, min_volts: 220)
+  expect_summary(json.encode(given), """
     FOR INSTALLER REVIEW - NOT FOR CONSTRUCTION
     14 Alder Lane: 20 panels in 2 chains, 8,100 W
 
@@ -295,8 +301,8 @@ test "the first face gets the chains when they have to be long" with scenarios {
 }
 
 test "the first face gives up panels when power and inputs are both short" with scenarios {
-  given = house_with([small("South"), large("North")], watts: 5_400, inputs: 2)
-  expect_summary(given, """
+  given = house_with_faces([small("South"), large("North")], watts: 5_400, inputs: 2)
+  expect_summary(json.encode(given), """
     FOR INSTALLER REVIEW - NOT FOR CONSTRUCTION
     14 Alder Lane: 13 panels in 2 chains, 5,265 W
 
@@ -316,8 +322,8 @@ test "the first face gives up panels when power and inputs are both short" with 
 }
 
 test "the only input goes to a later face if that wires more" with scenarios {
-  given = house_with([small("South"), large("North")], watts: 5_400, inputs: 1)
-  expect_summary(given, """
+  given = house_with_faces([small("South"), large("North")], watts: 5_400, inputs: 1)
+  expect_summary(json.encode(given), """
     FOR INSTALLER REVIEW - NOT FOR CONSTRUCTION
     14 Alder Lane: 13 panels in 1 chain, 5,265 W
 
@@ -336,8 +342,8 @@ test "the only input goes to a later face if that wires more" with scenarios {
 }
 
 test "scarce inputs go to the earlier faces if that wires as many" with scenarios {
-  given = house_with([small("South"), small("West"), large("North")], watts: 8_100, inputs: 2)
-  expect_summary(given, """
+  given = house_with_faces([small("South"), small("West"), large("North")], watts: 8_100, inputs: 2)
+  expect_summary(json.encode(given), """
     FOR INSTALLER REVIEW - NOT FOR CONSTRUCTION
     14 Alder Lane: 20 panels in 2 chains, 8,100 W
 
@@ -360,7 +366,7 @@ test "scarce inputs go to the earlier faces if that wires as many" with scenario
 
 // The run prints nothing but this complaint, and leaves the example's set as it was.
 fn expect_refusal(given: Str, complaint: Str) {
-  with_earlier_set(() => {
+  play_on_earlier_set(() => {
     earlier = names_in_set(2).map(name => read_file("set/{name}"))
     write_file("bad.json", given)
     expect run_command("bad.json set")
@@ -369,7 +375,7 @@ fn expect_refusal(given: Str, complaint: Str) {
   })
 }
 
-fn with_coefficients(voc: Str, vmp: Str) -> Text {
+fn coefficients_json(voc: Str, vmp: Str) -> Text {
   house_json.replace(`"inputs": 4`, `"inputs": 1`).replace("-0.27", voc).replace("-0.35", vmp)
 }
 
@@ -382,13 +388,13 @@ test "a coefficient that's a fraction, or in volts per degree, is refused" with 
   )
 
   expect_refusal(
-    with_coefficients(voc, vmp),
+    coefficients_json(voc, vmp),
     "panel.{place}: must be from -1 to -0.15, in percent per degree, such as -0.27",
   )
 }
 
 test "coefficients at the end of their range get a set" with scenarios {
-  expect_summary(with_coefficients("-0.15", "-0.15"), """
+  expect_summary(coefficients_json("-0.15", "-0.15"), """
     FOR INSTALLER REVIEW - NOT FOR CONSTRUCTION
     14 Alder Lane: 15 panels in 1 chain, 6,075 W
 
@@ -406,7 +412,7 @@ test "coefficients at the end of their range get a set" with scenarios {
     """)
 }
 
-fn with_rails(length_mm: Int) -> Design {
+fn house_with_rails(length_mm: Int) -> Design {
   var given = samples.house()
   given.mounting.rail_length_mm = length_mm
   given
@@ -414,13 +420,13 @@ fn with_rails(length_mm: Int) -> Design {
 
 // Each line is 1,214 mm long, and is cut at 700. With the first rafter at 40, its last foot is
 // at 640.
-fn narrow_design(first_rafter_mm: Int) -> Text {
-  var given = with_rails(1_200)
+fn narrow_house(first_rafter_mm: Int) -> Design {
+  var given = house_with_rails(1_200)
   given.mounting.max_overhang_mm = 600
   given.panel.allows_landscape = false
   given.faces = [Face { ..samples.bare_face(1_214, 8_700), name: "Narrow" }]
   given.faces[0].rafters.first_mm = first_rafter_mm
-  json.encode(given)
+  given
 }
 
 fn no_foot(index: Size, name: Str) -> Text {
@@ -428,15 +434,15 @@ fn no_foot(index: Size, name: Str) -> Text {
 }
 
 test "rails that would hang between two splices are refused" with scenarios {
-  expect_refusal(json.encode(with_rails(500)), no_foot(0, "South"))
+  expect_refusal(json.encode(house_with_rails(500)), no_foot(0, "South"))
 }
 
 test "rails that would stick out from a splice beyond the last foot are refused" with scenarios {
-  expect_refusal(narrow_design(40), no_foot(0, "Narrow"))
+  expect_refusal(json.encode(narrow_house(40)), no_foot(0, "Narrow"))
 }
 
 test "the same rails get a set if a rafter is at their splice" with scenarios {
-  expect_summary(narrow_design(100), """
+  expect_summary(json.encode(narrow_house(100)), """
     FOR INSTALLER REVIEW - NOT FOR CONSTRUCTION
     14 Alder Lane: 5 panels in 1 chain, 2,025 W
 
@@ -450,11 +456,11 @@ test "the same rails get a set if a rafter is at their splice" with scenarios {
 }
 
 test "short rails that all have a foot get a set" with scenarios {
-  expect_summary(json.encode(with_rails(each(700, 1_200))), house_summary)
+  expect_summary(json.encode(house_with_rails(each(700, 1_200))), house_summary)
 }
 
 test "rails that are too short for a face only matter if it gets panels" with scenarios {
-  var given = with_rails(700)
+  var given = house_with_rails(700)
   given.faces[1].rafters.spacing_mm = 1_200
   given.inverter.max_panel_watts = 7_700
   expect_summary(json.encode(given), """
@@ -476,16 +482,16 @@ test "rails that are too short for a face only matter if it gets panels" with sc
 }
 
 test "the refusal names the first face that would have a rail with no foot" with scenarios {
-  var given = with_rails(700)
+  var given = house_with_rails(700)
   given.faces = [small("South"), small("West"), small("North")]
   for edit face in given.faces[1..] { face.rafters.spacing_mm = 1_200 }
   expect_refusal(json.encode(given), no_foot(1, "West"))
 }
 
 test "short rails still give exit code 1 where no system is possible" with scenarios {
-  var given = with_rails(500)
+  var given = house_with_rails(500)
   given.faces = [samples.bare_face(3_600, 1_800)]
-  with_design(json.encode(given), () => {
+  play(json.encode(given), () => {
     expect run_command("house.json set") == CommandResult {
       exit_code: 1,
       stderr: "solarset: no system is possible: a chain needs 5 panels on one face, but no face has room for more than 3\n",
@@ -494,7 +500,7 @@ test "short rails still give exit code 1 where no system is possible" with scena
 }
 
 test "yearly figures give an estimate for the system and for each face" with scenarios {
-  expect_summary(json.encode(with_figures()), """
+  expect_summary(json.encode(house_with_figures()), """
     FOR INSTALLER REVIEW - NOT FOR CONSTRUCTION
     14 Alder Lane: 25 panels in 3 chains, 10,125 W
     Estimated output: 13,446 kWh a year.
@@ -540,13 +546,13 @@ test "the most output is chosen, though it leaves some power unused" with scenar
 
 test "a face without a figure is refused if another has one" with scenarios {
   expect_refusal(
-    json.encode(with_figures(west: none)),
+    json.encode(house_with_figures(west: none)),
     "faces[1]: West hip needs yearly_kwh_per_kw, as another face has it",
   )
 }
 
 test "a target is met with the fewest panels" with scenarios {
-  expect_summary(json.encode(with_figures(8_000)), """
+  expect_summary(json.encode(house_with_figures(8_000)), """
     FOR INSTALLER REVIEW - NOT FOR CONSTRUCTION
     14 Alder Lane: 15 panels in 2 chains, 6,075 W
     Estimated output: 8,505 kWh a year.
@@ -569,7 +575,7 @@ test "a target is met with the fewest panels" with scenarios {
 }
 
 test "a target that needs a second face takes a shortest chain there" with scenarios {
-  expect_summary(json.encode(with_figures(11_000)), """
+  expect_summary(json.encode(house_with_figures(11_000)), """
     FOR INSTALLER REVIEW - NOT FOR CONSTRUCTION
     14 Alder Lane: 21 panels in 3 chains, 8,505 W
     Estimated output: 11,299 kWh a year.
@@ -657,17 +663,17 @@ test "a target that's out of reach gets the most output, from the fewest panels"
 test "a target is refused unless every face has a figure" with scenarios {
   (south, face) = each((some(1_400), "faces[1]: West hip"), (none, "faces[0]: South"))
   expect_refusal(
-    json.encode(with_figures(8_000, south, none)),
+    json.encode(house_with_figures(8_000, south, none)),
     "{face} needs yearly_kwh_per_kw, as there's a target_kwh",
   )
 }
 
 test "short rails are judged on the chosen plan, and don't change the choice" with scenarios {
-  var given = with_figures(8_000)
+  var given = house_with_figures(8_000)
   given.mounting.rail_length_mm = 700
   given.faces[1].rafters.spacing_mm = 1_200
   given.inverter.tracking_min_volts = 50
-  with_design(json.encode(given), () => {
+  play(json.encode(given), () => {
     expect run_command("house.json set").stdout
       .contains("met. The most possible is 12,109 kWh, from 22 panels.")
   })
@@ -678,7 +684,7 @@ test "short rails are judged on the chosen plan, and don't change the choice" wi
 }
 
 test "figures and a target still give exit code 1 where no system is possible" with scenarios {
-  with_design(json.encode(grid_house("Porch", [grid("Porch", 1, 4, 1_500)], each(none, 1))), () => {
+  play(json.encode(grid_house("Porch", [grid("Porch", 1, 4, 1_500)], each(none, 1))), () => {
     expect run_command("house.json set") == CommandResult {
       exit_code: 1,
       stderr: "solarset: no system is possible: a chain needs 5 panels on one face, but no face has room for more than 4\n",
@@ -719,7 +725,7 @@ test "chains that end in mid-row are named, on a face with whole_rows" with scen
 }
 
 test "with whole_rows, rows of 5, 5, 4 and 2 are wired as 10 and 6" with scenarios {
-  var given = with_figures(11_000)
+  var given = house_with_figures(11_000)
   given.faces[0].whole_rows = true
   expect_summary(json.encode(given), """
     FOR INSTALLER REVIEW - NOT FOR CONSTRUCTION
@@ -852,7 +858,7 @@ test "a current with no margin is warned of" with scenarios {
 }
 
 test "both warnings follow the estimate, with the record low's first" with scenarios {
-  var given = with_figures(8_000)
+  var given = house_with_figures(8_000)
   given.temperatures.coldest_c = 1
   given.inverter.max_isc = 17.37
   expect_summary(json.encode(given), """
@@ -938,7 +944,7 @@ fn mode_of(name: Str) -> Int {
 }
 
 test "files that were made private stay private" with scenarios {
-  with_earlier_set(() => {
+  play_on_earlier_set(() => {
     for name in names_in_set(2) { file_details.chmod("set/{name}", 0o600) }
     expect run_command("smaller.json set").exit_code == 0
     for name in names_in_set(2) { expect mode_of(name) == 0o600 }
@@ -956,7 +962,7 @@ test "nobody can read a file who couldn't read the earlier one, or any earlier o
   changed: [Rights?; 7],
   umask: Rights,
 ) with scenarios {
-  with_design(with_faces(earlier), () => {
+  play(small_faces_json(earlier), () => {
     expect run_command("house.json set").exit_code == 0
     var before = Map<Text, Int>()
     for i, name in names_in_set(earlier) {
@@ -965,7 +971,7 @@ test "nobody can read a file who couldn't read the earlier one, or any earlier o
     }
 
     scenarios.main_host().edit_disk(disk => { disk.default_umask = umask })
-    write_file("later.json", with_faces(later))
+    write_file("later.json", small_faces_json(later))
     expect run_command("later.json set").exit_code == 0
     for name in names_in_set(later) {
       var expected = 0o666 & ~umask
@@ -985,7 +991,7 @@ test "nobody can read a file who couldn't read the earlier one, or any earlier o
 test "a file that was kept to another group, or from it, comes back for its owner alone"
     with scenarios {
   (before, after) = each((0o640, 0o600), (0o604, 0o600), (0o644, 0o644))
-  with_earlier_set(() => {
+  play_on_earlier_set(() => {
     if each(false, true) { file_details.chown("set", none, 50) }
     file_details.chown("set/wiring.svg", none, 50)
     file_details.chmod("set/wiring.svg", before)
@@ -995,10 +1001,10 @@ test "a file that was kept to another group, or from it, comes back for its owne
 }
 
 test "a file manager's private file doesn't make a new sheet private" with scenarios {
-  with_earlier_set(() => {
+  play_on_earlier_set(() => {
     write_file("set/.DS_Store", "thumbnails")
     file_details.chmod("set/.DS_Store", 0o600)
-    write_file("larger.json", with_faces(3))
+    write_file("larger.json", small_faces_json(3))
     expect run_command("larger.json set").exit_code == 0
     expect mode_of("roof-3.svg") == 0o644
   })
@@ -1007,11 +1013,11 @@ test "a file manager's private file doesn't make a new sheet private" with scena
 // On a disk that can't swap two folders, such as NFS, the set is missing for a moment.
 test "files stay private if another run overlaps this one, or follows its kill" with scenarios {
   (can_swap, is_killed, operation) = (each(true, false), each(true, false), each(1..=200))
-  with_design(with_faces(1), () => {
+  play(small_faces_json(1), () => {
     expect run_command("house.json set").exit_code == 0
     scenarios.main_host().edit_disk(disk => { disk.supports_swaps = can_swap })
     for name in names_in_set(1) { file_details.chmod("set/{name}", 0o600) }
-    write_file("larger.json", with_faces(2))
+    write_file("larger.json", small_faces_json(2))
     (_, meanwhile) = sim.pause_at_file_operation(
       operation,
       1m,

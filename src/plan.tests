@@ -1,7 +1,7 @@
 import ./equipment { Inverter, Panel }
-import ./samples { SampleFace, bare_face, house, with_figures }
+import ./samples { SampleFace, bare_face, house, house_with_figures }
 
-fn with_inverter(inverter: Inverter) -> Design { Design { ..house(), inverter } }
+fn house_with_inverter(inverter: Inverter) -> Design { Design { ..house(), inverter } }
 
 fn refusal(design: Design) -> Text {
   _ = Plan(design) catch NoPlan(e) { return e.reason() }
@@ -26,12 +26,12 @@ test "rows are only mixed if that wires more panels" {
 
 test "a design that can't work says why" {
   inverter = house().inverter
-  expect refusal(with_inverter(Inverter { ..inverter, max_isc: 13.89 }))
+  expect refusal(house_with_inverter(Inverter { ..inverter, max_isc: 13.89 }))
     == "the panel's isc of 13.90 A is more than the inverter's max_isc of 13.89 A"
-  expect refusal(with_inverter(Inverter { ..inverter, max_isc: 13.9 })) == "planned"
-  expect refusal(with_inverter(Inverter { ..inverter, tracking_min_volts: 400 }))
+  expect refusal(house_with_inverter(Inverter { ..inverter, max_isc: 13.9 })) == "planned"
+  expect refusal(house_with_inverter(Inverter { ..inverter, tracking_min_volts: 400 }))
     == "a chain needs 16 panels to start when hot, but more than 13 would be over the voltage limit when cold"
-  expect refusal(with_inverter(Inverter { ..inverter, max_panel_watts: 2_024 }))
+  expect refusal(house_with_inverter(Inverter { ..inverter, max_panel_watts: 2_024 }))
     == "the shortest chain, of 5 panels, is more than the inverter's max_panel_watts"
   expect refusal(Design { ..house(), faces: [bare_face(3_600, 1_800), bare_face(100, 100)] })
     == "a chain needs 5 panels on one face, but no face has room for more than 3"
@@ -107,7 +107,7 @@ test "a rail that's shorter than the span doesn't hang between two splices" {
 
 test "outputs are rounded down, and the total from its exact sum" {
   // The faces make 10,780.695 and 2,677.86 kWh.
-  expect Plan(with_figures(south: 1_401, west: 1_102)).estimate
+  expect Plan(house_with_figures(south: 1_401, west: 1_102)).estimate
     is some(Estimate { kwh: 13_458, kwh_by_face: [10_780, 2_677], .. })
 }
 
@@ -119,17 +119,18 @@ test "a target is held against the exact output" {
     (1_000_000, estimate.Outcome.short(986_542)),
   )
 
-  expect Plan(with_figures(kwh, 1_401, 1_102)).estimate?.target == estimate.Target { kwh, outcome }
+  expect Plan(house_with_figures(kwh, 1_401, 1_102)).estimate?.target
+    == estimate.Target { kwh, outcome }
 }
 
 test "the target only takes the place of the inverter's power as a reason, and only if it's met" {
-  var given = with_figures(1)
+  var given = house_with_figures(1)
   expect Plan(given).faces.map(face => face.shortfall) == [:target, :target]
 
   given.inverter.inputs = 1
   expect Plan(given).faces.map(face => face.shortfall) == [:target, :inputs]
 
-  given = with_figures(1_000_000)
+  given = house_with_figures(1_000_000)
   given.inverter.max_panel_watts = 15 * 405
   expect Plan(given).faces.map(face => face.shortfall) == [:power, :power]
 }
@@ -142,7 +143,7 @@ test "whole_rows changes nothing in a plan but where its chains end" (
   faces: [SampleFace; 2],
   target_kwh: design.TargetKwh?,
 ) {
-  var given = with_figures(target_kwh.map(kwh => 1 + kwh % 30_000))
+  var given = house_with_figures(target_kwh.map(kwh => 1 + kwh % 30_000))
   for i, sample in faces {
     given.faces[i] = Face { ..sample.face(), yearly_kwh_per_kw: given.faces[i].yearly_kwh_per_kw }
   }

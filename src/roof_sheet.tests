@@ -1,4 +1,4 @@
-import ./samples { grid, house, with_figures, grid_house }
+import ./samples { grid, house, house_with_figures, grid_house }
 
 fn drawn(index: Size) -> Text { draw(Plan(house()), index).svg(1, 1).xml() }
 
@@ -23,7 +23,7 @@ test "each panel is tagged with its chain, and the chains count on from face to 
 }
 
 test "a face shows its output if it has a figure and panels" {
-  var given = with_figures()
+  var given = house_with_figures()
   expect draw(Plan(given), 1).svg(1, 1).xml().contains(">Estimated output: 2,673 kWh a year.<")
   expect not drawn(1).contains("kWh")
 

@@ -1,4 +1,5 @@
-// Inputs that several modules' tests start from.
+// Inputs that several modules' tests start from. In every test file, a helper that's named for a
+// house returns a Design, one that ends in _json returns a design's text, and `play` runs a scene.
 import ./design { Design }
 import ./roof { ClearEdges, ClearPath, Face, Rafters, Zone }
 import ./voltage { ChainLengths }
@@ -11,7 +12,11 @@ pub fn house() -> Design {
 }
 
 // The example, with a yearly figure for each of its two faces.
-pub fn with_figures(target_kwh: Int? = none, south: Int? = 1_400, west: Int? = 1_100) -> Design {
+pub fn house_with_figures(
+  target_kwh: Int? = none,
+  south: Int? = 1_400,
+  west: Int? = 1_100,
+) -> Design {
   var given = Design { ..house(), target_kwh }
   given.faces[0].yearly_kwh_per_kw = south
   given.faces[1].yearly_kwh_per_kw = west
