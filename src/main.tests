@@ -1,21 +1,55 @@
-// These tests run the real main on a simulated machine.
-import file_details
+// Runs the real main on a simulated machine. Here are the helpers for such scenes, and the tests of
+// the command as a whole. The scenes for each subject are with that subject's other tests.
 import json
-import server/scenarios {
-  CommandResult, check_all_or_nothing, check_concurrent, read_file, run_command, write_file,
-}
-import sim
+import server/scenarios { CommandResult, read_file, run_command, write_file }
 import ./design { Design }
-import ./roof { ClearEdges, ClearPath, Face, Rafters, Zone }
-import ./samples { grid, house_json, house_with_figures, grid_house }
-import ./units { Volts }
+import ./roof { ClearEdges, ClearPath, Face, Zone }
+import ./samples {
+  FaceCount, grid, grid_house, house_json, house_with_faces, house_with_figures, large_face,
+  small_face,
+}
 
 // Plays a scene on a machine that has just this design, as house.json.
-fn play(design_json: Str, scene: fn()) {
+pub fn play(design_json: Str, scene: fn()) {
   scenarios.run(main, autostart: false, files: [("house.json", design_json)], scene)
 }
 
-const house_summary = """
+// There's a set for the example, and a second design with one panel fewer.
+pub fn play_on_earlier_set(scene: fn()) {
+  play(house_json, () => {
+    expect run_command("house.json set").exit_code == 0
+    write_file("smaller.json", house_json.replace("15000", "10000"))
+    scene()
+  })
+}
+
+pub fn names_in_set(faces: FaceCount) -> List<Text> {
+  List.filled_by(faces, i => "roof-{i + 1}.svg")
+    + ["wiring.svg", "parts.svg", "parts.csv", "all.html"]
+}
+
+// The run prints just this summary, and the wiring diagram has the same warnings.
+pub fn expect_summary(given: Str, expected: Str) {
+  play(given, () => {
+    expect run_command("house.json set") == CommandResult { stdout: expected }
+    wiring = read_file("set/wiring.svg") else panic("every set has a wiring diagram")
+    warnings = expected.lines().filter(line => line.starts_with("Check "))
+    expect samples.warnings_on(wiring) == warnings.map(line => copy line)
+  })
+}
+
+// The run prints nothing but this complaint, and leaves the example's set as it was.
+pub fn expect_refusal(given: Str, complaint: Str) {
+  play_on_earlier_set(() => {
+    earlier = names_in_set(2).map(name => read_file("set/{name}"))
+    write_file("bad.json", given)
+    expect run_command("bad.json set")
+      == CommandResult { exit_code: 2, stderr: "solarset: bad.json: {complaint}\n" }
+    expect names_in_set(2).map(name => read_file("set/{name}")) == earlier
+  })
+}
+
+pub const house_summary = """
   FOR INSTALLER REVIEW - NOT FOR CONSTRUCTION
   14 Alder Lane: 25 panels in 3 chains, 10,125 W
 
@@ -67,133 +101,8 @@ test "a design that can't be read gives exit code 2" with scenarios {
   })
 }
 
-// There's a set for the example, and a second design with one panel fewer.
-fn play_on_earlier_set(scene: fn()) {
-  play(house_json, () => {
-    expect run_command("house.json set").exit_code == 0
-    write_file("smaller.json", house_json.replace("15000", "10000"))
-    scene()
-  })
-}
-
-test "a new set replaces an earlier one" with scenarios {
-  play_on_earlier_set(() => {
-    expect run_command("smaller.json set").exit_code == 0
-    expect read_file("set/parts.csv") is some(text) and text.contains(",24,")
-  })
-}
-
-test "a set that has been opened in a file manager can still be replaced" with scenarios {
-  name = each(".DS_Store", "Thumbs.db")
-  play_on_earlier_set(() => {
-    write_file("set/{name}", "thumbnails")
-    expect run_command("smaller.json set").exit_code == 0
-  })
-}
-
-test "a folder with other files in it is left alone" with scenarios {
-  name = each("quote.pdf", "parts.csv")
-  play_on_earlier_set(() => {
-    write_file("set/{name}", "mine")
-    expect run_command("smaller.json set") == CommandResult {
-      exit_code: 3,
-      stderr: "solarset: set wasn't replaced, as {name} in it isn't part of a drawing set\n",
-    }
-
-    expect read_file("set/{name}") == "mine"
-  })
-}
-
-test "a sheet that was kept under another name isn't removed with the set" with scenarios {
-  name = each("roof-1", "roof-01.svg", "roof-0.svg", "roof-1.svg.bak", "roof-2026.svg")
-  play_on_earlier_set(() => {
-    sheet = read_file("set/roof-1.svg") else panic("every set has a first roof")
-    write_file("set/{name}", sheet)
-    expect run_command("smaller.json set").exit_code == 3
-    expect read_file("set/{name}") == sheet
-  })
-}
-
-type FaceCount = Int where 1 <= it <= 12
-
-fn small_faces_json(count: FaceCount) -> Text {
-  json.encode(house_with_faces(List.filled(count, small("South")), watts: 4_100))
-}
-
-fn names_in_set(faces: FaceCount) -> List<Text> {
-  List.filled_by(faces, i => "roof-{i + 1}.svg")
-    + ["wiring.svg", "parts.svg", "parts.csv", "all.html"]
-}
-
-test "a run removes all that the last run wrote, and no copy that someone has made of it" (
-  earlier: FaceCount,
-  later: FaceCount,
-  copied: u8,
-  beyond: u8,
-) with scenarios {
-  play(small_faces_json(earlier), () => {
-    expect run_command("house.json set").exit_code == 0
-    write_file("later.json", small_faces_json(later))
-    expect run_command("later.json set").exit_code == 0
-    written = names_in_set(later)
-    for name in names_in_set(earlier) {
-      expect (read_file("set/{name}") is not none) == written.has(name)
-    }
-
-    original = written[Int(copied) % written.size]
-    kept = read_file("set/{original}") else panic("the run wrote it")
-    name = "roof-{later + 1 + Int(beyond)}.svg"
-    write_file("set/{name}", kept)
-    expect run_command("house.json set").exit_code == 3
-    expect read_file("set/{name}") == kept
-  })
-}
-
-test "whatever fails, the folder has the old set or the new one" with scenarios {
-  play_on_earlier_set(() => check_all_or_nothing("smaller.json set"))
-}
-
-test "two runs at once leave one whole set" with scenarios {
-  play_on_earlier_set(() => check_concurrent("smaller.json set", "house.json set", busy: [
-    "it's busy",
-  ]))
-}
-
-// In the designs below, a small face has room for 10 panels and a large one for 21.
-fn face_with_clear_edges(name: Str, eave_mm: Int, slope_mm: Int) -> Face {
-  clear_edges_mm = ClearEdges { eave: 300, ridge: 460, left: 460, right: 460 }
-  Face { ..samples.bare_face(eave_mm, slope_mm), name, clear_edges_mm }
-}
-
-fn small(name: Str) -> Face { face_with_clear_edges(name, 7_000, 4_300) }
-fn large(name: Str) -> Face { face_with_clear_edges(name, 11_400, 5_600) }
-
-fn house_with_faces(
-  faces: List<Face>,
-  watts: Int,
-  inputs: Int = 4,
-  min_volts: Volts = 120,
-) -> Design {
-  var given = samples.house()
-  given.faces = faces
-  given.inverter.max_panel_watts = watts
-  given.inverter.inputs = inputs
-  given.inverter.tracking_min_volts = min_volts
-  given
-}
-
-// The run prints just this summary, and the wiring diagram has the same warnings.
-fn expect_summary(given: Str, expected: Str) {
-  play(given, () => {
-    expect run_command("house.json set") == CommandResult { stdout: expected }
-    wiring = read_file("set/wiring.svg") else panic("every set has a wiring diagram")
-    warnings = expected.lines().filter(line => line.starts_with("Check "))
-    expect samples.warnings_on(wiring) == warnings.map(line => copy line)
-  })
-}
-
 test "the first face takes all the power if it has the room" with scenarios {
-  given = house_with_faces([small("South"), large("North")], watts: 4_100)
+  given = house_with_faces([small_face("South"), large_face("North")], watts: 4_100)
   expect_summary(json.encode(given), """
     FOR INSTALLER REVIEW - NOT FOR CONSTRUCTION
     14 Alder Lane: 10 panels in 1 chain, 4,050 W
@@ -212,7 +121,7 @@ test "the first face takes all the power if it has the room" with scenarios {
 }
 
 test "the first face gets more, though that takes a second chain there" with scenarios {
-  given = house_with_faces([large("South"), large("North")], watts: 7_500)
+  given = house_with_faces([large_face("South"), large_face("North")], watts: 7_500)
   expect_summary(json.encode(given), """
     FOR INSTALLER REVIEW - NOT FOR CONSTRUCTION
     14 Alder Lane: 18 panels in 2 chains, 7,290 W
@@ -233,7 +142,7 @@ test "the first face gets more, though that takes a second chain there" with sce
 }
 
 test "the first face gives up just enough for a chain that raises the total" with scenarios {
-  given = house_with_faces([large("South"), large("North")], watts: 9_000)
+  given = house_with_faces([large_face("South"), large_face("North")], watts: 9_000)
   expect_summary(json.encode(given), """
     FOR INSTALLER REVIEW - NOT FOR CONSTRUCTION
     14 Alder Lane: 22 panels in 3 chains, 8,910 W
@@ -255,7 +164,8 @@ test "the first face gives up just enough for a chain that raises the total" wit
 }
 
 test "what the first face can't hold goes to the second before the third" with scenarios {
-  given = house_with_faces([large("South"), small("West"), large("North")], watts: 11_400)
+  given =
+    house_with_faces([large_face("South"), small_face("West"), large_face("North")], watts: 11_400)
   expect_summary(json.encode(given), """
     FOR INSTALLER REVIEW - NOT FOR CONSTRUCTION
     14 Alder Lane: 28 panels in 3 chains, 11,340 W
@@ -280,7 +190,7 @@ test "what the first face can't hold goes to the second before the third" with s
 }
 
 test "the first face gets the chains when they have to be long" with scenarios {
-  given = house_with_faces([large("South"), large("North")], watts: 8_100, min_volts: 220)
+  given = house_with_faces([large_face("South"), large_face("North")], watts: 8_100, min_volts: 220)
   expect_summary(json.encode(given), """
     FOR INSTALLER REVIEW - NOT FOR CONSTRUCTION
     14 Alder Lane: 20 panels in 2 chains, 8,100 W
@@ -301,7 +211,7 @@ test "the first face gets the chains when they have to be long" with scenarios {
 }
 
 test "the first face gives up panels when power and inputs are both short" with scenarios {
-  given = house_with_faces([small("South"), large("North")], watts: 5_400, inputs: 2)
+  given = house_with_faces([small_face("South"), large_face("North")], watts: 5_400, inputs: 2)
   expect_summary(json.encode(given), """
     FOR INSTALLER REVIEW - NOT FOR CONSTRUCTION
     14 Alder Lane: 13 panels in 2 chains, 5,265 W
@@ -322,7 +232,7 @@ test "the first face gives up panels when power and inputs are both short" with 
 }
 
 test "the only input goes to a later face if that wires more" with scenarios {
-  given = house_with_faces([small("South"), large("North")], watts: 5_400, inputs: 1)
+  given = house_with_faces([small_face("South"), large_face("North")], watts: 5_400, inputs: 1)
   expect_summary(json.encode(given), """
     FOR INSTALLER REVIEW - NOT FOR CONSTRUCTION
     14 Alder Lane: 13 panels in 1 chain, 5,265 W
@@ -342,7 +252,11 @@ test "the only input goes to a later face if that wires more" with scenarios {
 }
 
 test "scarce inputs go to the earlier faces if that wires as many" with scenarios {
-  given = house_with_faces([small("South"), small("West"), large("North")], watts: 8_100, inputs: 2)
+  given = house_with_faces(
+    [small_face("South"), small_face("West"), large_face("North")],
+    watts: 8_100,
+    inputs: 2,
+  )
   expect_summary(json.encode(given), """
     FOR INSTALLER REVIEW - NOT FOR CONSTRUCTION
     14 Alder Lane: 20 panels in 2 chains, 8,100 W
@@ -362,17 +276,6 @@ test "scarce inputs go to the earlier faces if that wires as many" with scenario
     Wrote roof-1.svg, roof-2.svg, roof-3.svg, wiring.svg, parts.svg, parts.csv, all.html.
 
     """)
-}
-
-// The run prints nothing but this complaint, and leaves the example's set as it was.
-fn expect_refusal(given: Str, complaint: Str) {
-  play_on_earlier_set(() => {
-    earlier = names_in_set(2).map(name => read_file("set/{name}"))
-    write_file("bad.json", given)
-    expect run_command("bad.json set")
-      == CommandResult { exit_code: 2, stderr: "solarset: bad.json: {complaint}\n" }
-    expect names_in_set(2).map(name => read_file("set/{name}")) == earlier
-  })
 }
 
 fn coefficients_json(voc: Str, vmp: Str) -> Text {
@@ -483,7 +386,7 @@ test "rails that are too short for a face only matter if it gets panels" with sc
 
 test "the refusal names the first face that would have a rail with no foot" with scenarios {
   var given = house_with_rails(700)
-  given.faces = [small("South"), small("West"), small("North")]
+  given.faces = [small_face("South"), small_face("West"), small_face("North")]
   for edit face in given.faces[1..] { face.rafters.spacing_mm = 1_200 }
   expect_refusal(json.encode(given), no_foot(1, "West"))
 }
@@ -937,96 +840,4 @@ test "a design that's just inside each limit gets a set, and no warning" with sc
     Wrote roof-1.svg, roof-2.svg, wiring.svg, parts.svg, parts.csv, all.html.
 
     """)
-}
-
-fn mode_of(name: Str) -> Int {
-  (file_details.metadata("set/{name}", follow: false) else panic("the set has that file")).mode
-}
-
-test "files that were made private stay private" with scenarios {
-  play_on_earlier_set(() => {
-    for name in names_in_set(2) { file_details.chmod("set/{name}", 0o600) }
-    expect run_command("smaller.json set").exit_code == 0
-    for name in names_in_set(2) { expect mode_of(name) == 0o600 }
-  })
-}
-
-// What the group and others may do with a file.
-type Rights = Int where 0 <= it <= 0o77
-type FewFaces = Int where 1 <= it <= 3
-
-// Any file may have been given other rights, and the next set may have more sheets or fewer.
-test "nobody can read a file who couldn't read the earlier one, or any earlier one if it's new" (
-  earlier: FewFaces,
-  later: FewFaces,
-  changed: [Rights?; 7],
-  umask: Rights,
-) with scenarios {
-  play(small_faces_json(earlier), () => {
-    expect run_command("house.json set").exit_code == 0
-    var before = Map<Text, Int>()
-    for i, name in names_in_set(earlier) {
-      if changed[i] is some(rights) { file_details.chmod("set/{name}", 0o600 | rights) }
-      before[name] = mode_of(name)
-    }
-
-    scenarios.main_host().edit_disk(disk => { disk.default_umask = umask })
-    write_file("later.json", small_faces_json(later))
-    expect run_command("later.json set").exit_code == 0
-    for name in names_in_set(later) {
-      var expected = 0o666 & ~umask
-      for (to_read, all_rights) in [(0o040, 0o070), (0o004, 0o007)] {
-        is_kept_out = before.any((other, mode) => {
-          (other == name or not before.has(name)) and (mode & to_read) == 0
-        })
-
-        if is_kept_out { expected &= ~all_rights }
-      }
-
-      expect mode_of(name) == expected
-    }
-  })
-}
-
-test "a file that was kept to another group, or from it, comes back for its owner alone"
-    with scenarios {
-  (before, after) = each((0o640, 0o600), (0o604, 0o600), (0o644, 0o644))
-  play_on_earlier_set(() => {
-    if each(false, true) { file_details.chown("set", none, 50) }
-    file_details.chown("set/wiring.svg", none, 50)
-    file_details.chmod("set/wiring.svg", before)
-    expect run_command("smaller.json set").exit_code == 0
-    expect (mode_of("wiring.svg"), mode_of("parts.svg")) == (after, 0o644)
-  })
-}
-
-test "a file manager's private file doesn't make a new sheet private" with scenarios {
-  play_on_earlier_set(() => {
-    write_file("set/.DS_Store", "thumbnails")
-    file_details.chmod("set/.DS_Store", 0o600)
-    write_file("larger.json", small_faces_json(3))
-    expect run_command("larger.json set").exit_code == 0
-    expect mode_of("roof-3.svg") == 0o644
-  })
-}
-
-// On a disk that can't swap two folders, such as NFS, the set is missing for a moment.
-test "files stay private if another run overlaps this one, or follows its kill" with scenarios {
-  (can_swap, is_killed, operation) = (each(true, false), each(true, false), each(1..=200))
-  play(small_faces_json(1), () => {
-    expect run_command("house.json set").exit_code == 0
-    scenarios.main_host().edit_disk(disk => { disk.supports_swaps = can_swap })
-    for name in names_in_set(1) { file_details.chmod("set/{name}", 0o600) }
-    write_file("larger.json", small_faces_json(2))
-    (_, meanwhile) = sim.pause_at_file_operation(
-      operation,
-      1m,
-      () => run_command("house.json set"),
-      process => if is_killed { sim.kill(process) } else { _ = run_command("larger.json set") },
-    )
-
-    if operation == 200 { expect meanwhile is none }  // So no operation was left out.
-    expect run_command("larger.json set").exit_code == 0
-    for name in names_in_set(2) { expect mode_of(name) == 0o600 }
-  })
 }

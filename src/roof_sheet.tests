@@ -1,4 +1,4 @@
-import ./samples { grid, house, house_with_figures, grid_house }
+import ./samples { grid, grid_house, house, house_with_figures }
 
 fn drawn(index: Size) -> Text { draw(Plan(house()), index).svg(1, 1).xml() }
 

@@ -1,7 +1,9 @@
 // Inputs that several modules' tests start from. In every test file, a helper that's named for a
 // house returns a Design, one that ends in _json returns a design's text, and `play` runs a scene.
+import json
 import ./design { Design }
 import ./roof { ClearEdges, ClearPath, Face, Rafters, Zone }
+import ./units { Volts }
 import ./voltage { ChainLengths }
 import ./wiring { Limits }
 
@@ -95,6 +97,35 @@ pub fn SampleFace.face(self) -> Face {
     obstacles: @obstacles.filter_map(sample => sample.map(each => each.zone())),
     paths: if @path is some(sample) { [sample.path()] } else { [] },
   }
+}
+
+fn face_with_clear_edges(name: Str, eave_mm: Int, slope_mm: Int) -> Face {
+  clear_edges_mm = ClearEdges { eave: 300, ridge: 460, left: 460, right: 460 }
+  Face { ..bare_face(eave_mm, slope_mm), name, clear_edges_mm }
+}
+
+// A small face has room for 10 panels, and a large one for 21.
+pub fn small_face(name: Str) -> Face { face_with_clear_edges(name, 7_000, 4_300) }
+pub fn large_face(name: Str) -> Face { face_with_clear_edges(name, 11_400, 5_600) }
+
+pub fn house_with_faces(
+  faces: List<Face>,
+  watts: Int,
+  inputs: Int = 4,
+  min_volts: Volts = 120,
+) -> Design {
+  var given = house()
+  given.faces = faces
+  given.inverter.max_panel_watts = watts
+  given.inverter.inputs = inputs
+  given.inverter.tracking_min_volts = min_volts
+  given
+}
+
+pub type FaceCount = Int where 1 <= it <= 12
+
+pub fn small_faces_json(count: FaceCount) -> Text {
+  json.encode(house_with_faces(List.filled(count, small_face("South")), watts: 4_100))
 }
 
 // A face with room for these rows of upright panels.
