@@ -1,4 +1,9 @@
-import ./samples { Across, Small, house }
+import json
+import server/scenarios { CommandResult, run_command }
+import ./design { Design }
+import ./main { expect_refusal, expect_summary, house_summary, play }
+import ./roof { Face }
+import ./samples { Across, Small, house, house_with_figures, small_face }
 
 const every_600 = Rafters { first_mm: 300, spacing_mm: 600 }
 
@@ -76,4 +81,106 @@ test "cut rails make up the line, and none is longer than those that are sold" (
   expect rails.sum(rail => rail.width()) == length + 1
   expect rails.all(rail => 0 < rail.width() <= 500 + stock)
   expect (rails.size - 1) * (500 + stock) < length + 1
+}
+
+fn house_with_rails(length_mm: Int) -> Design {
+  var given = samples.house()
+  given.mounting.rail_length_mm = length_mm
+  given
+}
+
+// Each line is 1,214 mm long, and is cut at 700. With the first rafter at 40, its last foot is
+// at 640.
+fn narrow_house(first_rafter_mm: Int) -> Design {
+  var given = house_with_rails(1_200)
+  given.mounting.max_overhang_mm = 600
+  given.panel.allows_landscape = false
+  given.faces = [Face { ..samples.bare_face(1_214, 8_700), name: "Narrow" }]
+  given.faces[0].rafters.first_mm = first_rafter_mm
+  given
+}
+
+fn no_foot(index: Size, name: Str) -> Text {
+  "faces[{index}]: {name} would have a rail with no foot, as rail_length_mm is too short for its rafters and overhang"
+}
+
+test "rails that would hang between two splices are refused" with scenarios {
+  expect_refusal(json.encode(house_with_rails(500)), no_foot(0, "South"))
+}
+
+test "rails that would stick out from a splice beyond the last foot are refused" with scenarios {
+  expect_refusal(json.encode(narrow_house(40)), no_foot(0, "Narrow"))
+}
+
+test "the same rails get a set if a rafter is at their splice" with scenarios {
+  expect_summary(json.encode(narrow_house(100)), """
+    FOR INSTALLER REVIEW - NOT FOR CONSTRUCTION
+    14 Alder Lane: 5 panels in 1 chain, 2,025 W
+
+    Narrow: 5 panels in portrait rows
+      Panels that fit in each row layout: portrait 5.
+      Chain 1: 5 panels, from 131.43 V hot to 207.60 V cold.
+
+    Wrote roof-1.svg, wiring.svg, parts.svg, parts.csv, all.html.
+
+    """)
+}
+
+test "short rails that all have a foot get a set" with scenarios {
+  expect_summary(json.encode(house_with_rails(each(700, 1_200))), house_summary)
+}
+
+test "rails that are too short for a face only matter if it gets panels" with scenarios {
+  var given = house_with_rails(700)
+  given.faces[1].rafters.spacing_mm = 1_200
+  given.inverter.max_panel_watts = 7_700
+  expect_summary(json.encode(given), """
+    FOR INSTALLER REVIEW - NOT FOR CONSTRUCTION
+    14 Alder Lane: 19 panels in 2 chains, 7,695 W
+
+    South: 19 panels in landscape rows
+      Panels that fit in each row layout: portrait 15, landscape 19, mixed 19.
+      Chain 1: 10 panels, from 262.86 V hot to 415.19 V cold.
+      Chain 2: 9 panels, from 236.57 V hot to 373.68 V cold.
+
+    West hip: 0 panels
+      Panels that fit in each row layout: portrait 3, landscape 3, mixed 3.
+      3 panels left off, as chains within the voltage limits can't take more.
+
+    Wrote roof-1.svg, roof-2.svg, wiring.svg, parts.svg, parts.csv, all.html.
+
+    """)
+}
+
+test "the refusal names the first face that would have a rail with no foot" with scenarios {
+  var given = house_with_rails(700)
+  given.faces = [small_face("South"), small_face("West"), small_face("North")]
+  for edit face in given.faces[1..] { face.rafters.spacing_mm = 1_200 }
+  expect_refusal(json.encode(given), no_foot(1, "West"))
+}
+
+test "short rails still give exit code 1 where no system is possible" with scenarios {
+  var given = house_with_rails(500)
+  given.faces = [samples.bare_face(3_600, 1_800)]
+  play(json.encode(given), () => {
+    expect run_command("house.json set") == CommandResult {
+      exit_code: 1,
+      stderr: "solarset: no system is possible: a chain needs 5 panels on one face, but no face has room for more than 3\n",
+    }
+  })
+}
+
+test "short rails are judged on the chosen plan, and don't change the choice" with scenarios {
+  var given = house_with_figures(8_000)
+  given.mounting.rail_length_mm = 700
+  given.faces[1].rafters.spacing_mm = 1_200
+  given.inverter.tracking_min_volts = 50
+  play(json.encode(given), () => {
+    expect run_command("house.json set").stdout
+      .contains("met. The most possible is 12,109 kWh, from 22 panels.")
+  })
+
+  // South alone would still meet the target.
+  given.faces[1].yearly_kwh_per_kw = 1_500
+  expect_refusal(json.encode(given), no_foot(1, "West hip"))
 }
