@@ -1,3 +1,6 @@
+import server/scenarios
+import ./main { expect_refusal, expect_summary }
+import ./roof { ClearEdges, ClearPath, Zone }
 import ./samples { house, house_json, house_with_figures }
 
 fn verdict(source: Str) -> Text {
@@ -30,6 +33,18 @@ test "a mistake is reported with its line and its field" {
 test "an obstacle or a path that misses its face is refused" {
   expect complaint("8900", "89000") == "faces[0]: Chimney is outside this face"
   expect complaint("5900", "-5900") == "faces[1]: Fire access is outside this face"
+}
+
+test "a skylight that was measured from a hip's slanted edge is refused" with scenarios {
+  var given = samples.house()
+  given.faces[1].obstacles = [Zone { ..samples.zone(1_200, 2_600, 600, 900), name: "Skylight" }]
+  expect_refusal(json.encode(given), "faces[1]: Skylight is outside this face")
+}
+
+test "a path that only touches a hip's slanted edge is refused" with scenarios {
+  var given = samples.house()
+  given.faces[1].paths.push(ClearPath { ..samples.path(8_700, 2_150, 600, 900), name: "Ladder" })
+  expect_refusal(json.encode(given), "faces[1]: Ladder is outside this face")
 }
 
 test "rafters that the rails can't span are refused" {
@@ -75,6 +90,43 @@ test "a coefficient that has too many digits is still told its range and its uni
   expect complaint(figure, "-1e30") == "{place}: is out of range, and {coefficient_rule}"
 }
 
+fn coefficients_json(voc: Str, vmp: Str) -> Text {
+  house_json.replace(`"inputs": 4`, `"inputs": 1`).replace("-0.27", voc).replace("-0.35", vmp)
+}
+
+test "a coefficient that's a fraction, or in volts per degree, is refused" with scenarios {
+  (voc, vmp, place) = each(
+    ("-0.0027", "-0.0035", "voc_percent_per_c: line 12"),
+    ("-0.10", "-0.11", "voc_percent_per_c: line 12"),
+    ("-0.1", "-0.35", "voc_percent_per_c: line 12"),
+    ("-0.27", "-0.1499", "vmp_percent_per_c: line 13"),
+  )
+
+  expect_refusal(
+    coefficients_json(voc, vmp),
+    "panel.{place}: must be from -1 to -0.15, in percent per degree, such as -0.27",
+  )
+}
+
+test "coefficients at the end of their range get a set" with scenarios {
+  expect_summary(coefficients_json("-0.15", "-0.15"), """
+    FOR INSTALLER REVIEW - NOT FOR CONSTRUCTION
+    14 Alder Lane: 15 panels in 1 chain, 6,075 W
+
+    South: 15 panels in portrait rows
+      Panels that fit in each row layout: portrait 15, landscape 19, mixed 19.
+      4 panels left off, as the inverter has no free input.
+      Chain 1: 15 panels, from 436.41 V hot to 594.00 V cold.
+
+    West hip: 0 panels
+      Panels that fit in each row layout: portrait 6, landscape 4, mixed 6.
+      6 panels left off, as the inverter has no free input.
+
+    Wrote roof-1.svg, roof-2.svg, wiring.svg, parts.svg, parts.csv, all.html.
+
+    """)
+}
+
 test "a yearly figure and a target are whole numbers in their ranges" {
   (place, figure, most) =
     each(("faces[1].yearly_kwh_per_kw", ":1100", 3_000), ("target_kwh", ":8000", 1_000_000))
@@ -110,6 +162,21 @@ test "the first face that lacks a figure is named" {
     == "faces[0]: South needs yearly_kwh_per_kw, as there's a target_kwh"
 }
 
+test "a face without a figure is refused if another has one" with scenarios {
+  expect_refusal(
+    json.encode(house_with_figures(west: none)),
+    "faces[1]: West hip needs yearly_kwh_per_kw, as another face has it",
+  )
+}
+
+test "a target is refused unless every face has a figure" with scenarios {
+  (south, face) = each((some(1_400), "faces[1]: West hip"), (none, "faces[0]: South"))
+  expect_refusal(
+    json.encode(house_with_figures(8_000, south, none)),
+    "{face} needs yearly_kwh_per_kw, as there's a target_kwh",
+  )
+}
+
 fn sized_json(take given: Design, faces: Size, watts: Int) -> Text {
   given.faces = List.filled(faces, given.faces[0])
   given.inverter.max_panel_watts = watts
@@ -138,6 +205,13 @@ test "whole_rows is true or false, and false if it's left out" {
   other = each("0", "1", `"true"`, `"yes"`, "[]")
   expect complaint(name, "{field} {other},")
     == "faces[0].whole_rows: line 34: must be true or false"
+}
+
+test "a whole_rows that isn't true or false is refused" with scenarios {
+  expect_refusal(
+    house_json.replace(`"West hip",`, `"West hip", "whole_rows": "yes",`),
+    "faces[1].whole_rows: line 45: must be true or false",
+  )
 }
 
 const edge_rule = "must be 0, or from 100 to 100,000 millimeters"
@@ -181,4 +255,46 @@ test "obstacles and clearances may be smaller than a clear path" {
   expect complaint("150,", "{size},") == "accepted"
   expect complaint(`"clearance_mm": 100`, "\"clearance_mm\": {size}") == "accepted"
   expect verdict(last_field_json("clearance_mm", "{size}")) == "accepted"
+}
+
+test "clear paths along the edges that are in inches are refused" with scenarios {
+  in_mm = `"eave": 300, "ridge": 460, "left": 920, "right": 460`
+  expect_refusal(
+    house_json.replace(in_mm, `"eave": 12, "ridge": 18, "left": 36, "right": 18`),
+    "faces[0].clear_edges_mm.eave: line 38: must be 0, or from 100 to 100,000 millimeters",
+  )
+}
+
+test "a path that's in inches is refused" with scenarios {
+  expect_refusal(
+    house_json.replace(`"width_mm": 920`, each(`"width_mm": 36`, `"width_mm": 99`)),
+    "faces[1].paths[0].width_mm: line 52: must be from 100 to 100,000 millimeters",
+  )
+}
+
+test "a design that's just inside each limit gets a set, and no warning" with scenarios {
+  var given = samples.house()
+  given.temperatures.coldest_c = 0
+  given.panel.isc = 14
+  given.inverter.max_isc = 17.5
+  given.faces[0].clear_edges_mm = ClearEdges { eave: 0, ridge: 460, left: 920, right: 100 }
+  given.faces[0].obstacles[1] = samples.zone(3_500, 2_900, 50, 50, 25)
+  given.faces[1].paths = [samples.path(5_900, 0, 100, 4_300), samples.path(8_699, 2_150, 600, 100)]
+  given.faces[1].obstacles = [samples.zone(1_200, 2_600, 600, 900, 100)]
+  expect_summary(json.encode(given), """
+    FOR INSTALLER REVIEW - NOT FOR CONSTRUCTION
+    14 Alder Lane: 26 panels in 3 chains, 10,530 W
+
+    South: 20 panels in mixed rows
+      Panels that fit in each row layout: portrait 16, landscape 19, mixed 20.
+      Chain 1: 10 panels, from 262.86 V hot to 397.11 V cold.
+      Chain 2: 10 panels, from 262.86 V hot to 397.11 V cold.
+
+    West hip: 6 panels in portrait rows
+      Panels that fit in each row layout: portrait 6, landscape 6, mixed 6.
+      Chain 3: 6 panels, from 157.71 V hot to 238.27 V cold.
+
+    Wrote roof-1.svg, roof-2.svg, wiring.svg, parts.svg, parts.csv, all.html.
+
+    """)
 }

@@ -2,6 +2,7 @@
 // house returns a Design, one that ends in _json returns a design's text, and `play` runs a scene.
 import json
 import ./design { Design }
+import ./drawing_set { Document }
 import ./roof { ClearEdges, ClearPath, Face, Rafters, Zone }
 import ./units { Volts }
 import ./voltage { ChainLengths }
@@ -159,4 +160,8 @@ pub fn warnings_on(svg: Str) -> List<Text> {
   svg.split('>')
     .filter(piece => piece.starts_with("Check the "))
     .map(piece => piece.trim_suffix("</text").replace("&#39;", "'"))
+}
+
+pub fn contents(all: [Document], name: Str) -> Text {
+  (all.first_where(document => document.name == name) else panic("the set lacks a file")).contents
 }
