@@ -1,10 +1,11 @@
 import csv
+import io
 import server/scenarios {
   CommandResult, check_all_or_nothing, check_concurrent, read_file, run_command, write_file,
 }
 import ./design { Design }
-import ./main { names_in_set, play, play_on_earlier_set }
-import ./samples { FaceCount, SampleFace, contents, house, small_faces_json }
+import ./main { house_summary, names_in_set, play, play_on_earlier_set }
+import ./samples { FaceCount, SampleFace, contents, house, house_json, small_faces_json }
 
 test "every file is marked for review, and is known as part of a set" {
   for document in documents(Plan(house())) {
@@ -78,6 +79,30 @@ test "a set that has been opened in a file manager can still be replaced" with s
   play_on_earlier_set(() => {
     write_file("set/{name}", "thumbnails")
     expect run_command("smaller.json set").exit_code == 0
+  })
+}
+
+test "a design with nulls gets a set in place of a file manager's file" with scenarios {
+  given = house_json
+    .replace(`"title"`, `"target_kwh": null, "title"`)
+    .replace(`"rafters"`, `"yearly_kwh_per_kw": null, "rafters"`)
+  play(given, () => {
+    write_file("set/.DS_Store", "thumbnails")
+    expect run_command("house.json set") == CommandResult { stdout: house_summary }
+    expect io.list_names("set") == names_in_set(2).sorted()
+  })
+}
+
+test "nothing is written to a folder that has only a quote in it" with scenarios {
+  play(house_json, () => {
+    write_file("set/quote.txt", "A quote that I want to keep.\n")
+    expect run_command("house.json set") == CommandResult {
+      exit_code: 3,
+      stderr: "solarset: set wasn't replaced, as quote.txt in it isn't part of a drawing set\n",
+    }
+
+    expect io.list_names("set") == ["quote.txt"]
+    expect read_file("set/quote.txt") == "A quote that I want to keep.\n"
   })
 }
 

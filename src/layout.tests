@@ -1,4 +1,8 @@
-import ./samples { SampleFace, bare_face, house, zone }
+import json
+import server/scenarios
+import ./design { Design }
+import ./main { expect_summary }
+import ./samples { SampleFace, bare_face, face_with_clear_edges, house, zone }
 
 // The example's panel is 1,722 by 1,134 mm, with 20 mm gaps and 40 mm rail ends.
 fn layouts(face: Face) -> List<Layout> { try_layouts(face, house().panel, house().mounting) }
@@ -71,4 +75,28 @@ test "no stack of rows on a coarse grid holds more" (sample: SampleFace) {
     tried = most_by_trial(FreeRoof(face), shapes(layout.style, given.panel), given.mounting, 0)
     expect layout.capacity() >= tried
   }
+}
+
+test "a triangle and a valley are laid out" with scenarios {
+  triangle = Face { ..face_with_clear_edges("Triangle", 12_000, 6_000), ridge_mm: 0 }
+  var valley = face_with_clear_edges("Valley", 5_000, 4_500)
+  valley.ridge_mm = 8_000
+  valley.ridge_start_mm = -3_000
+  valley.rafters.first_mm = -2_700
+  given = Design { ..house(), title: "Triangle and valley", faces: [triangle, valley] }
+  expect_summary(json.encode(given), """
+    FOR INSTALLER REVIEW - NOT FOR CONSTRUCTION
+    Triangle and valley: 15 panels in 2 chains, 6,075 W
+
+    Triangle: 8 panels in landscape rows
+      Panels that fit in each row layout: portrait 7, landscape 8, mixed 8.
+      Chain 1: 8 panels, from 210.28 V hot to 332.16 V cold.
+
+    Valley: 7 panels in portrait rows
+      Panels that fit in each row layout: portrait 7, landscape 7, mixed 7.
+      Chain 2: 7 panels, from 184.00 V hot to 290.64 V cold.
+
+    Wrote roof-1.svg, roof-2.svg, wiring.svg, parts.svg, parts.csv, all.html.
+
+    """)
 }

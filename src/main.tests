@@ -1,7 +1,11 @@
 // Runs the real main on a simulated machine. Here are the helpers for such scenes, and the tests of
 // the command as a whole. The scenes for each subject are with that subject's other tests.
+import io
+import json
 import server/scenarios { CommandResult, read_file, run_command, write_file }
-import ./samples { FaceCount, house_json }
+import ./design { Design }
+import ./roof { Face }
+import ./samples { FaceCount, bare_face, house, house_json }
 
 // Plays a scene on a machine that has just this design, as house.json.
 pub fn play(design_json: Str, scene: fn()) {
@@ -84,5 +88,23 @@ test "a design that can't be read gives exit code 2" with scenarios {
 
     expect run_command("x set")
       == CommandResult { exit_code: 2, stderr: "solarset: x: no such file or folder\n" }
+  })
+}
+
+test "a design that gets no set makes no folder" with scenarios {
+  too_small = ["Porch", "Shed"].map(name => Face { ..bare_face(3_600, 1_800), name })
+  var far_rafters = house()
+  far_rafters.faces[1].rafters.spacing_mm = 1_251
+  (given, exit_code, word) = each(
+    (house_json.replace(`"max_isc": 20`, `"max_isc": 13.89`), 1, "max_isc"),
+    (json.encode(Design { ..house(), faces: too_small }), 1, "room"),
+    (house_json.replace(`"obstacles"`, `"obstacle"`), 2, "obstacle"),
+    (json.encode(far_rafters), 2, "max_span_mm"),
+  )
+
+  play(given, () => {
+    run = run_command("house.json set")
+    expect run.exit_code == exit_code and run.stdout == "" and run.stderr.contains(word)
+    expect not io.exists("set")
   })
 }

@@ -100,7 +100,7 @@ pub fn SampleFace.face(self) -> Face {
   }
 }
 
-fn face_with_clear_edges(name: Str, eave_mm: Int, slope_mm: Int) -> Face {
+pub fn face_with_clear_edges(name: Str, eave_mm: Int, slope_mm: Int) -> Face {
   clear_edges_mm = ClearEdges { eave: 300, ridge: 460, left: 460, right: 460 }
   Face { ..bare_face(eave_mm, slope_mm), name, clear_edges_mm }
 }
