@@ -1,5 +1,6 @@
 // Puts the layout, the wiring and the racking together. Only this module can make a Plan, so
 // whatever is drawn or listed meets the claims below.
+import ./chains { Chain, are_end_to_end, are_even, has_each_panel_once, split }
 import ./clearance { covers_only_free_roof, is_clear }
 import ./design { Design }
 import ./equipment { Mounting }
@@ -9,9 +10,10 @@ import ./layout { Layout, Style }
 import ./racking { Hardware, Run }
 import ./roof { Face }
 import ./rows { align, are_aligned, go_upward }
+import ./shortfall { Shortfall }
 import ./units { Amps, panel_count }
 import ./voltage { ChainLengths }
-import ./wiring { Chain, Limits, Share, Shortfall }
+import ./wiring { Limits, Share }
 
 pub type FacePlan {
   pub readonly face: Face,
@@ -30,9 +32,9 @@ pub type FacePlan {
     every j in 0..i { not @panels[i].overlaps(@panels[j]) }
   }
   claim is_permutation(@panels, @runs.flat_map(run => run.panels))
-  claim wiring.has_each_panel_once(@chains, @panels.size)
-  claim go_upward(@panels) and wiring.are_end_to_end(@chains, @panels.size)
-  claim @face.whole_rows or wiring.are_even(@chains)
+  claim has_each_panel_once(@chains, @panels.size)
+  claim go_upward(@panels) and are_end_to_end(@chains, @panels.size)
+  claim @face.whole_rows or are_even(@chains)
 
 spec fn FacePlan.is_mounted(self, mounting: Mounting) -> Bool {
   @hardware.stands_on(@face.rafters, mounting)
@@ -43,7 +45,7 @@ spec fn FacePlan.is_mounted(self, mounting: Mounting) -> Bool {
 spec fn FacePlan.keeps_whole_rows(self, lengths: ChainLengths) -> Bool {
   if @face.whole_rows {
     wiring.can_split(@share(), lengths)
-      and are_aligned(@chains, wiring.split(@share(), lengths), @panels, lengths)
+      and are_aligned(@chains, split(@share(), lengths), @panels, lengths)
   }
 }
 
@@ -241,7 +243,7 @@ fn plan_face(
     panic("the layout search proposed a layout that breaks the rules")
   }
 
-  even = wiring.split(share, lengths)
+  even = split(share, lengths)
   FacePlan {
     face,
     tried: copy tried,
@@ -350,6 +352,7 @@ pub fn Plan.new(design: Design) -> Plan {
     fail NoPlan.too_little_room(most, limits.lengths.shortest)
   }
 
+  is_target_met = estimated?.meets_target() == true
   var faces = List<FacePlan>(), first_input = 1
   for i, share in shares {
     invariant inputs_count_on(faces) and first_input == 1 + faces.sum(each => each.chains.size)
@@ -357,8 +360,7 @@ pub fn Plan.new(design: Design) -> Plan {
     invariant first_input == 1 + shares[..i].sum(each => each.chains)
     invariant faces.sum(each => each.panels.size) == shares[..i].sum(each => each.panels)
 
-    var shortfall = wiring.shortfall(capacities[i], share, chains_in_all, limits)
-    if shortfall == :power and estimated?.meets_target() == true { shortfall = :target }
+    shortfall = Shortfall.of(capacities[i], share, chains_in_all, limits, is_target_met)
     faces.push(
       plan_face(design, design.faces[i], tried[i], share, limits.lengths, first_input, shortfall)
     ) catch racking.NoFoot {} {

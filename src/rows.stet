@@ -1,8 +1,8 @@
 // Moves the breaks between a face's chains to the ends of its rows. A place along the wiring order
 // is given as the number of panels before it.
+import ./chains { Chain, are_end_to_end, are_within, has_each_panel_once }
 import ./geometry { Rect }
 import ./voltage { ChainLengths }
-import ./wiring { Chain, are_end_to_end, are_within }
 
 // Wiring order finishes each row before it starts the next one up.
 pub spec fn go_upward(panels: [Rect]) -> Bool {
@@ -116,14 +116,14 @@ fn moved_break(first: Int, chain: Chain, next: Chain, ends: [Int], lengths: Chai
 fn move_breaks(chains: [Chain], panels: [Rect], lengths: ChainLengths?) -> List<Chain> {
   proved require go_upward(panels) and are_end_to_end(chains, panels.size)
   claim are_moved(result, chains, panels, lengths)
-  claim wiring.has_each_panel_once(result, panels.size)
+  claim has_each_panel_once(result, panels.size)
   claim if lengths is some(safe) and are_within(chains, safe) { are_within(result, safe) }
 
   ends = row_ends(panels)
   var moved = List<Chain>(), first = 0
   for i, chain in chains {
     invariant moved.size == i and are_end_to_end(moved, first)
-    invariant wiring.has_each_panel_once(moved, first)
+    invariant has_each_panel_once(moved, first)
     invariant if i < chains.size { first < chains[i].end() } else { first == panels.size }
     invariant every j in 0..min(i, chains.size - 1) {
       is_moved(moved[j].end(), moved[j].first, chains[j], chains[j + 1], panels, lengths)
@@ -157,7 +157,7 @@ pub fn align(chains: [Chain], panels: [Rect], lengths: ChainLengths) -> List<Cha
 
   // Whatever the rows, no chain is put past a voltage limit, and no chain or panel is lost.
   claim are_within(result, lengths)
-  claim result.size == chains.size and wiring.has_each_panel_once(result, panels.size)
+  claim result.size == chains.size and has_each_panel_once(result, panels.size)
 
   nearest = move_breaks(chains, panels, none)
   if nearest.all(chain => allows(lengths, chain.size)) { return nearest }

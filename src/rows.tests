@@ -19,7 +19,7 @@ fn panels_in_rows(rows: [Int]) -> List<Rect> {
 // Gives the sizes of `count` chains over these rows, once their breaks have moved.
 fn aligned(rows: [Int], count: Size, shortest: Size = 1, longest: Size = 99) -> List<Int> {
   lengths = ChainLengths { shortest, longest }
-  even = wiring.split(Share { panels: rows.sum(), chains: count }, lengths)
+  even = chains.split(Share { panels: rows.sum(), chains: count }, lengths)
   align(even, panels_in_rows(rows), lengths).map(chain => Int(chain.size))
 }
 

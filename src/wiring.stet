@@ -1,5 +1,5 @@
-// Decides how many of the panels that fit are wired, and divides them into series chains. A chain
-// stays on one face, so that all its panels get the same sun, and has an input to itself.
+// Decides how many of the panels that fit are wired. A chain stays on one face, so that all its
+// panels get the same sun, and has an input to itself.
 part wiring_proofs, wiring_progress
 
 import ./voltage { ChainLengths }
@@ -200,85 +200,4 @@ pub fn share_out(capacities: [Size], limits: Limits) -> List<Share> {
   }
 
   shares
-}
-
-// The panels of a face are listed in wiring order, and a chain is `size` of them in a row.
-pub data Chain { first: Size, size: Size }
-
-// The number of panels up to and including its last.
-pub fn Chain.end(self) -> Int { @first + @size }
-
-pub spec fn has_each_panel_once(chains: [Chain], panels: Int) -> Bool {
-  chains.all(chain => chain.first + chain.size <= panels) and every panel in 0..panels {
-    chains.count(chain => chain.first <= panel < chain.first + chain.size) == 1
-  }
-}
-
-// Each chain has panels and starts where the one before it stops, and together they have them all.
-pub spec fn are_end_to_end(chains: [Chain], panels: Int) -> Bool {
-  if chains.is_empty() { return panels == 0 }
-  last = chains[chains.size - 1]
-  chains[0].first == 0
-    and last.first + last.size == panels
-    and every chain in chains { chain.size > 0 }
-    and every i in 1..chains.size { chains[i].first == chains[i - 1].first + chains[i - 1].size }
-}
-
-pub spec fn are_within(chains: [Chain], lengths: ChainLengths) -> Bool {
-  every chain in chains { lengths.shortest <= chain.size <= lengths.longest }
-}
-
-pub spec fn are_even(chains: [Chain]) -> Bool {
-  every chain in chains {
-    every other in chains { chain.size <= other.size + 1 }
-  }
-}
-
-// Divides a share into chains that are as even as they can be.
-pub fn split(share: Share, lengths: ChainLengths) -> List<Chain> {
-  proved require can_split(share, lengths)
-  claim result.size == share.chains and has_each_panel_once(result, share.panels)
-  claim every chain in result { lengths.shortest <= chain.size <= lengths.longest }
-  claim are_even(result) and are_end_to_end(result, share.panels)
-
-  spec least = share.panels / max(share.chains, 1)
-  var chains = List<Chain>(), first = 0
-  for made in 0..share.chains {
-    invariant can_split(
-      Share { panels: share.panels - first, chains: share.chains - made },
-      lengths,
-    )
-    invariant has_each_panel_once(chains, first) and are_end_to_end(chains, first)
-    invariant (share.chains - made) * least
-      <= share.panels - first
-      <= (share.chains - made) * (least + 1)
-    invariant every chain in chains { least <= chain.size <= least + 1 }
-
-    size = (share.panels - first).ceil_div(share.chains - made)
-    chains.push(Chain { first, size })
-    first += size
-  }
-
-  chains
-}
-
-// Why a face gets fewer panels than fit on it.
-pub table Shortfall | reason: Str {
-  voltage           | "chains within the voltage limits can't take more"
-  inputs            | "the inverter has no free input"
-  power             | "the inverter can't take more power"
-  target            | "the target is met"
-}
-
-// Returns how many more panels one more chain would bring in, on a face with room for `capacity`.
-fn gain(capacity: Size, chains: Size, lengths: ChainLengths) -> Int {
-  if (chains + 1) * lengths.shortest > capacity or lengths.shortest > lengths.longest { return 0 }
-  min(capacity - chains * lengths.longest, lengths.longest)
-}
-
-pub fn shortfall(capacity: Size, share: Share, chains_in_all: Int, limits: Limits) -> Shortfall? {
-  if share.panels == capacity { return none }
-  if share.panels < share.chains * limits.lengths.longest { return :power }
-  if gain(capacity, share.chains, limits.lengths) <= 0 { return :voltage }
-  if chains_in_all == limits.chains { :inputs } else { :power }
 }

@@ -1,4 +1,6 @@
+import ./chains { split }
 import ./samples { limits }
+import ./shortfall { Shortfall }
 
 // Gives the sizes of each face's chains, and why it's short of panels.
 fn wired(capacities: [Size], given: Limits) -> List<(List<Int>, Shortfall?)> {
@@ -6,7 +8,7 @@ fn wired(capacities: [Size], given: Limits) -> List<(List<Int>, Shortfall?)> {
   in_all = shares.sum(share => share.chains)
   List.filled_by(shares.size, i => {
     sizes = split(shares[i], given.lengths).map(chain => Int(chain.size))
-    (sizes, shortfall(capacities[i], shares[i], in_all, given))
+    (sizes, Shortfall.of(capacities[i], shares[i], in_all, given, is_target_met: false))
   })
 }
 
