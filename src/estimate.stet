@@ -40,7 +40,7 @@ pub spec fn is_no_better(other: [Share], chosen: [Share], design: Design) -> Boo
     and (meets_target(chosen, design) or makes_no_more(other, chosen, design))
     and if panels_in(other) == panels_in(chosen) {
       wh_of(other, design) <= wh_of(chosen, design)
-        and if wh_of(other, design) == wh_of(chosen, design) { wiring.is_no_better(other, chosen) }
+        and if wh_of(other, design) == wh_of(chosen, design) { wiring.loses_ties_to(other, chosen) }
     }
 }
 

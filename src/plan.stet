@@ -1,5 +1,6 @@
 // Puts the layout, the wiring and the racking together. Only this module can make a Plan, so
 // whatever is drawn or listed meets the claims below.
+import ./by_panels { is_no_better_by_panels, share_by_panels }
 import ./chains { Chain, are_end_to_end, are_even, has_each_panel_once, split }
 import ./clearance { covers_only_free_roof, is_clear }
 import ./design { Design }
@@ -151,7 +152,7 @@ fn inverter_limits(design: Design) -> Limits {
 
 // Yearly figures decide the shares if there are any. Otherwise the most panels are wired.
 fn choose(design: Design, capacities: [Size], limits: Limits) -> (List<Share>, Estimate?) {
-  if not design.has_figures() { return (wiring.share_out(capacities, limits), none) }
+  if not design.has_figures() { return (share_by_panels(capacities, limits), none) }
   (shares, estimated) = estimate.share_out(design, capacities, limits)
   (shares, estimated)
 }
@@ -292,7 +293,7 @@ pub fn Plan.new(design: Design) -> Plan {
   claim if succeeds and not design.has_figures() {
     every other: [Share] {
       if wiring.is_allowed(other, result.faces.map(each => each.capacity()), limits_of(design)) {
-        wiring.is_no_better(other, result.faces.map(each => each.share()))
+        is_no_better_by_panels(other, result.faces.map(each => each.share()))
       }
     }
   }

@@ -34,7 +34,7 @@ pub spec fn is_best_for_size(shares: [Share], sites: [Site], limits: Limits) -> 
     and every other: [Share] {
       if is_allowed(other, sites, limits) and panels_in(other) == panels_in(shares) {
         wh_of(other, sites) <= wh_of(shares, sites)
-          and if wh_of(other, sites) == wh_of(shares, sites) { wiring.is_no_better(other, shares) }
+          and if wh_of(other, sites) == wh_of(shares, sites) { wiring.loses_ties_to(other, shares) }
       }
     }
 }

@@ -1,7 +1,6 @@
-// Decides how many of the panels that fit are wired. A chain stays on one face, so that all its
-// panels get the same sun, and has an input to itself.
-part wiring_proofs, wiring_progress
-
+// What any choice of chains has to be. A choice has a share for each face, and is made by
+// by_panels, or by by_output if there are yearly figures. A chain stays on one face, so that all
+// its panels get the same sun, and has an input to itself.
 import ./voltage { ChainLengths }
 
 // What the inverter can take.
@@ -10,8 +9,15 @@ pub data Limits { lengths: ChainLengths, chains: Size, panels: Size }
 // One face's part of the system.
 pub data Share { panels: Size, chains: Size }
 
+pub spec fn panels_in(shares: [Share]) -> Int { shares.sum(share => share.panels) }
+pub spec fn chains_in(shares: [Share]) -> Int { shares.sum(share => share.chains) }
+
 pub spec fn can_split(share: Share, lengths: ChainLengths) -> Bool {
   share.chains * lengths.shortest <= share.panels <= share.chains * lengths.longest
+}
+
+pub spec fn fits(share: Share, capacity: Int, lengths: ChainLengths) -> Bool {
+  share.panels <= capacity and can_split(share, lengths)
 }
 
 // Whether the shares fit on their faces, and the inverter can take them all.
@@ -24,180 +30,36 @@ pub spec fn is_allowed(shares: [Share], capacities: [Size], limits: Limits) -> B
     and shares.sum(share => share.panels) <= limits.panels
 }
 
-// `other` wires no more panels than `chosen`. If it wires as many, it only puts more on a face by
-// taking some from an earlier one.
-pub spec fn is_no_better(other: [Share], chosen: [Share]) -> Bool {
-  extra = other.sum(share => share.panels) - chosen.sum(share => share.panels)
-  other.size == chosen.size
-    and extra <= 0
-    and if extra == 0 {
-      every i in 0..chosen.size {
-        if other[i].panels > chosen[i].panels {
-          any j in 0..i { other[j].panels < chosen[j].panels }
-        }
-      }
+// A tie goes to the faces in their listed order: `other` only puts more on a face than `chosen`
+// does by taking some from an earlier one.
+pub spec fn loses_ties_to(other: [Share], chosen: [Share]) -> Bool {
+  other.size == chosen.size and every i in 0..chosen.size {
+    if other[i].panels > chosen[i].panels {
+      any j in 0..i { other[j].panels < chosen[j].panels }
     }
+  }
 }
 
-// What's left of the inverter once it has taken a share.
-fn Limits.after(self, share: Share) -> Limits {
-  Limits { ..self, chains: @chains - share.chains, panels: @panels - share.panels }
+// A choice with just one chain, of the shortest length, on this face.
+pub spec fn one_chain(faces: Int, face: Int, lengths: ChainLengths) -> List<Share> {
+  range_list(0, faces).map(i => if i == face {
+    Share { panels: lengths.shortest, chains: 1 }
+  } else {
+    Share { panels: 0, chains: 0 }
+  })
 }
 
-// A group of faces has a reach: `reach[n]` is the most panels that they can hold in up to n chains,
-// if power is no limit. This gives that number with one more face in the group.
-fn reach_with(capacity: Size, reach: [Int], chains: Size, lengths: ChainLengths) -> Int {
-  proved require lengths.shortest <= lengths.longest
-  proved require rises_gently(reach, lengths) and chains < reach.size
-  claim every share: Share {
-    if share.chains <= chains and fits(share, capacity, lengths) {
-      share.panels + reach[chains - share.chains] <= result
-    }
-  } by {
-    full_chains_are_best(capacity, reach, chains, lengths, share)
-  }
+pub proof fn one_chain_is_allowed(capacities: [Size], limits: Limits, face: Int) {
+  spec lengths = limits.lengths
+  spec shares = one_chain(capacities.size, face, lengths)
 
-  claim can_reach(result, capacity, reach, chains, lengths)
+  require 0 <= face < capacities.size and limits.chains > 0
+  require lengths.shortest <= min(lengths.longest, min(capacities[face], limits.panels))
 
-  // No chain beats a full one, so the face gets all of those that it can, and perhaps one more.
-  full = min(chains, capacity / lengths.longest)
-  most = full * lengths.longest + reach[chains - full]
-  if full == chains or (full + 1) * lengths.shortest > capacity { return most }
-  max(most, capacity + reach[chains - full - 1])
+  claim is_allowed(shares, capacities, limits) and panels_in(shares) > 0
 }
 
-// Returns a group's whole reach once a face has joined it.
-fn with_face(capacity: Size, reach: [Int], lengths: ChainLengths) -> List<Int> {
-  proved require lengths.shortest <= lengths.longest and rises_gently(reach, lengths)
-  claim rises_gently(result, lengths) and covers(result, capacity, reach, lengths)
-  claim is_reached(result, capacity, reach, lengths)
-
-  List.filled_by(reach.size, chains => reach_with(capacity, reach, chains, lengths))
-}
-
-// Item i is the reach of face i and those after it. The last item is that of no faces at all.
-fn reaches_from(capacities: [Size], limits: Limits) -> List<List<Int>> {
-  proved require limits.lengths.shortest <= limits.lengths.longest
-  claim are_reaches(result, capacities, limits)
-  claim every i, capacity in capacities {
-    is_reached(result[i], capacity, result[i + 1], limits.lengths)
-  }
-
-  var reaches = List.filled(capacities.size + 1, List.filled(limits.chains + 1, 0))
-  for i in reverse 0..capacities.size {
-    // Each reach has a figure for every number of chains.
-    invariant every reach in reaches {
-      reach.size == limits.chains + 1 and rises_gently(reach, limits.lengths)
-    }
-
-    // No choice gets beyond a reach.
-    invariant every j in i..capacities.size {
-      covers(reaches[j], capacities[j], reaches[j + 1], limits.lengths)
-    }
-
-    // Some choice gets to it.
-    invariant every j in i..capacities.size {
-      is_reached(reaches[j], capacities[j], reaches[j + 1], limits.lengths)
-    }
-
-    reaches[i] = with_face(capacities[i], reaches[i + 1], limits.lengths)
-  }
-
-  reaches
-}
-
-// The most panels that a group of faces can wire. The power has to cover every chain at its
-// shortest, and from there the chains can grow a panel at a time.
-fn most_wired(reach: [Int], limits: Limits) -> Int {
-  min(limits.panels, reach[min(limits.chains, limits.panels / limits.lengths.shortest)])
-}
-
-// Returns the most that a face can take of `left.panels`, if the later faces have to wire the rest.
-fn largest_share(capacity: Size, later: [Int], left: Limits) -> Share {
-  proved require left.lengths.shortest <= left.lengths.longest and left.chains < later.size
-  proved require any taken in 0..=capacity {
-    can_take(taken, later, left.lengths, left.chains, left.panels)
-  }
-
-  claim never panics
-  claim is_largest(result, capacity, later, left.lengths, left.chains, left.panels)
-
-  for panels in reverse 0..min(capacity, left.panels) + 1 {
-    invariant every more in panels..=min(capacity, left.panels) {
-      not can_take(more, later, left.lengths, left.chains, left.panels)
-    }
-
-    share = Share { panels, chains: panels.ceil_div(left.lengths.longest) }
-    if share.chains > left.chains or share.chains * left.lengths.shortest > panels { continue }
-    if panels + most_wired(later, left.after(share)) == left.panels { return share }
-  }
-
-  panic("the earlier faces left no more than the others can wire")
-}
-
-// Returns a share for each face, given how many panels fit there, so that the most are wired.
-// Of the ways to wire that many, it takes the one with the most on the first face, and so on.
-pub fn share_out(capacities: [Size], limits: Limits) -> List<Share> {
-  claim is_allowed(result, capacities, limits)
-  claim every other: [Share] {
-    if is_allowed(other, capacities, limits) { is_no_better(other, result) }
-  }
-
-  // If there's room and power for one chain, something is wired.
-  claim if limits.chains > 0
-      and limits.lengths.shortest <= min(limits.lengths.longest, limits.panels)
-      and any capacity in capacities { limits.lengths.shortest <= capacity } {
-    result.sum(share => share.chains) > 0
-  }
-
-  // No face's panels would go in fewer chains.
-  claim every share in result {
-    share.chains == 0 or (share.chains - 1) * limits.lengths.longest < share.panels
-  }
-
-  if limits.lengths.shortest > limits.lengths.longest {
-    return List.filled(capacities.size, Share { panels: 0, chains: 0 })
-  }
-
-  // The total is settled first, and then each face in turn takes all that it can of it.
-  reaches = reaches_from(capacities, limits)
-  goal = Limits { ..limits, panels: most_wired(reaches[0], limits) }
-  proof has_no_idle_chains(reaches, capacities, limits, 0)
-  proof needs_no_more_chains(
-    reaches[0],
-    limits.lengths,
-    min(limits.chains, limits.panels / limits.lengths.shortest),
-    limits.chains,
-  )
-  var shares = List<Share>(), left = goal
-  for i, capacity in capacities {
-    invariant shares.size == i and are_largest(shares, capacities, reaches, goal)
-    invariant left.chains == goal.chains - chains_in(shares)
-    invariant left.panels == goal.panels - panels_in(shares)
-
-    // This face and the later ones can still wire all that's left.
-    invariant can_wire(reaches[i], left)
-
-    proof some_share_will_do(reaches[i], capacity, reaches[i + 1], left)
-    share = largest_share(capacity, reaches[i + 1], left)
-    shares.push(share)
-    left = left.after(share)
-  }
-
-  prove every other: [Share] {
-    if is_allowed(other, capacities, limits) { is_no_better(other, shares) }
-  } by {
-    none_is_better(other, shares, capacities, limits, reaches, goal)
-  }
-
-  prove every i, capacity in capacities {
-    if limits.chains > 0 and limits.lengths.shortest <= min(capacity, limits.panels) {
-      chains_in(shares) > 0
-    }
-  } by {
-    one_chain_is_allowed(capacities, limits, i)
-    no_panels_without_chains(shares, limits.lengths)
-  }
-
-  shares
+pub proof fn no_panels_without_chains(shares: [Share], lengths: ChainLengths) {
+  require every share in shares { can_split(share, lengths) }
+  claim if panels_in(shares) > 0 { chains_in(shares) > 0 }
 }

@@ -1,7 +1,7 @@
-// Why no choice of chains is better than the one that share_out makes. No choice gets beyond the
-// reaches, so none has a larger total. One with the same total and more on a face would have passed
-// largest_share's test there, and been taken.
-part of wiring
+// Why no choice of chains is better than the one that share_by_panels makes. No choice gets beyond
+// the reaches, so none has a larger total. One with the same total and more on a face would have
+// passed largest_share's test there, and been taken.
+part of by_panels
 
 // One more chain never loses a panel, and never adds more than a full chain's.
 spec fn rises_gently(reach: [Int], lengths: ChainLengths) -> Bool {
@@ -13,10 +13,6 @@ spec fn rises_gently(reach: [Int], lengths: ChainLengths) -> Bool {
 proof fn rises_between(reach: [Int], lengths: ChainLengths, low: Int, high: Int) {
   require rises_gently(reach, lengths) and 0 <= low <= high < reach.size
   claim reach[low] <= reach[high] <= reach[low] + (high - low) * lengths.longest
-}
-
-spec fn fits(share: Share, capacity: Int, lengths: ChainLengths) -> Bool {
-  share.panels <= capacity and can_split(share, lengths)
 }
 
 // `reach` allows for any share on a face, together with the best that the later faces can do.
@@ -68,9 +64,6 @@ spec fn are_reaches(reaches: [List<Int>], capacities: [Size], limits: Limits) ->
       covers(reaches[i], capacity, reaches[i + 1], limits.lengths)
     }
 }
-
-pub spec fn panels_in(shares: [Share]) -> Int { shares.sum(share => share.panels) }
-pub spec fn chains_in(shares: [Share]) -> Int { shares.sum(share => share.chains) }
 
 // No choice gets beyond the reach of the faces from `from` on.
 proof fn within_reach(
@@ -202,7 +195,7 @@ proof fn none_is_better(
     and goal.panels == most_wired(reaches[0], limits)
   require are_largest(chosen, capacities, reaches, goal)
   require chosen.size == other.size and panels_in(chosen) == goal.panels
-  claim is_no_better(other, chosen)
+  claim is_no_better_by_panels(other, chosen)
 
   within_reach(other, capacities, limits, reaches, 0, limits.chains)
   within_reach(

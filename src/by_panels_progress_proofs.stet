@@ -1,7 +1,7 @@
-// Why share_out always arrives at a choice. Some choice really gets to each reach, so if a group of
-// faces can wire what's left, its first face has a share that leaves the others able to wire the
-// rest.
-part of wiring
+// Why share_by_panels always arrives at a choice. Some choice really gets to each reach, so if a
+// group of faces can wire what's left, its first face has a share that leaves the others able to
+// wire the rest.
+part of by_panels
 
 // A face gets to `total` with `own` chains, if the later faces do their best with the others.
 spec fn reaches_by(
@@ -138,28 +138,4 @@ proof fn some_share_will_do(reach: [Int], capacity: Int, later: [Int], left: Lim
   } by {
     takes_the_rest(reach[n], capacity, later, left, n, own)
   }
-}
-
-// A choice with just one chain, of the shortest length, on this face.
-pub spec fn one_chain(faces: Int, face: Int, lengths: ChainLengths) -> List<Share> {
-  range_list(0, faces).map(i => if i == face {
-    Share { panels: lengths.shortest, chains: 1 }
-  } else {
-    Share { panels: 0, chains: 0 }
-  })
-}
-
-pub proof fn one_chain_is_allowed(capacities: [Size], limits: Limits, face: Int) {
-  spec lengths = limits.lengths
-  spec shares = one_chain(capacities.size, face, lengths)
-
-  require 0 <= face < capacities.size and limits.chains > 0
-  require lengths.shortest <= min(lengths.longest, min(capacities[face], limits.panels))
-
-  claim is_allowed(shares, capacities, limits) and panels_in(shares) > 0
-}
-
-pub proof fn no_panels_without_chains(shares: [Share], lengths: ChainLengths) {
-  require every share in shares { can_split(share, lengths) }
-  claim if panels_in(shares) > 0 { chains_in(shares) > 0 }
 }
