@@ -1,7 +1,26 @@
 import json
 import server/scenarios { CommandResult, run_command }
+import ./estimate { Outcome }
 import ./main { expect_summary, play }
+import ./plan { Plan }
 import ./samples { grid, grid_house, house_with_figures }
+
+test "outputs are rounded down, and the total from its exact sum" {
+  // The faces make 10,780.695 and 2,677.86 kWh.
+  expect Plan(house_with_figures(south: 1_401, west: 1_102)).estimate
+    is some(Estimate { kwh: 13_458, kwh_by_face: [10_780, 2_677], .. })
+}
+
+test "a target is held against the exact output" {
+  // All the panels make 13,458.555 kWh.
+  (kwh, outcome) = each(
+    (13_458, Outcome.met(13_458, 25)),
+    (13_459, Outcome.short(1)),
+    (1_000_000, Outcome.short(986_542)),
+  )
+
+  expect Plan(house_with_figures(kwh, 1_401, 1_102)).estimate?.target == Target { kwh, outcome }
+}
 
 test "yearly figures give an estimate for the system and for each face" with scenarios {
   expect_summary(json.encode(house_with_figures()), """

@@ -1,5 +1,6 @@
 // Puts the layout, the wiring and the racking together. Only this module can make a Plan, so
 // whatever is drawn or listed meets the claims below.
+import ./by_output { is_no_better_by_output, share_by_output }
 import ./by_panels { is_no_better_by_panels, share_by_panels }
 import ./chains { Chain, are_end_to_end, are_even, has_each_panel_once, split }
 import ./clearance { covers_only_free_roof, is_clear }
@@ -151,9 +152,9 @@ fn inverter_limits(design: Design) -> Limits {
 }
 
 // Yearly figures decide the shares if there are any. Otherwise the most panels are wired.
-fn choose(design: Design, capacities: [Size], limits: Limits) -> (List<Share>, Estimate?) {
+fn choose_shares(design: Design, capacities: [Size], limits: Limits) -> (List<Share>, Estimate?) {
   if not design.has_figures() { return (share_by_panels(capacities, limits), none) }
-  (shares, estimated) = estimate.share_out(design, capacities, limits)
+  (shares, estimated) = share_by_output(design, capacities, limits)
   (shares, estimated)
 }
 
@@ -302,7 +303,7 @@ pub fn Plan.new(design: Design) -> Plan {
   claim if succeeds and design.has_figures() {
     every other: [Share] {
       if wiring.is_allowed(other, result.faces.map(each => each.capacity()), limits_of(design)) {
-        estimate.is_no_better(other, result.faces.map(each => each.share()), design)
+        is_no_better_by_output(other, result.faces.map(each => each.share()), design)
       }
     }
   }
@@ -346,7 +347,7 @@ pub fn Plan.new(design: Design) -> Plan {
     layout.holds_the_most(capacities[i], face, design.panel, design.mounting)
   }
 
-  (shares, estimated) = choose(design, capacities, limits)
+  (shares, estimated) = choose_shares(design, capacities, limits)
   chains_in_all = shares.sum(share => share.chains)
   if chains_in_all == 0 {
     most = capacities.max() else panic("a design has a face")

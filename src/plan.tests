@@ -105,24 +105,6 @@ test "a rail that's shorter than the span doesn't hang between two splices" {
   for face in Plan(design).faces { expect rails_without_feet(face.hardware) == [] }
 }
 
-test "outputs are rounded down, and the total from its exact sum" {
-  // The faces make 10,780.695 and 2,677.86 kWh.
-  expect Plan(house_with_figures(south: 1_401, west: 1_102)).estimate
-    is some(Estimate { kwh: 13_458, kwh_by_face: [10_780, 2_677], .. })
-}
-
-test "a target is held against the exact output" {
-  // All the panels make 13,458.555 kWh.
-  (kwh, outcome) = each(
-    (13_458, estimate.Outcome.met(13_458, 25)),
-    (13_459, estimate.Outcome.short(1)),
-    (1_000_000, estimate.Outcome.short(986_542)),
-  )
-
-  expect Plan(house_with_figures(kwh, 1_401, 1_102)).estimate?.target
-    == estimate.Target { kwh, outcome }
-}
-
 fn small_parts(hardware: Hardware) -> List<List<geometry.Point>> {
   [hardware.feet, hardware.splices, hardware.mid_clamps, hardware.end_clamps]
 }

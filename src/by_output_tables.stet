@@ -1,9 +1,9 @@
-// Chooses the chains by what they'd make in a year. Outputs are in watt-hours, which keeps them
-// exact.
-part sizing_proofs
+// The search behind by_output, which finds the choice that makes the most for each number of
+// panels. Outputs are in watt-hours, which keeps them exact.
+part by_output_tables_proofs
 
 import ./voltage { ChainLengths }
-import ./wiring { Limits, Share, chains_in, panels_in }
+import ./wiring { Limits, Share, chains_in, is_allowed, loses_ties_to, panels_in }
 
 // A face, with the number of panels that fit there and what each of them would make.
 pub data Site { capacity: Size, panel_wh: Size }
@@ -11,15 +11,13 @@ pub data Site { capacity: Size, panel_wh: Size }
 // A share for each site, and their totals.
 pub data Choice { shares: List<Share>, panels: Size, wh: Int }
 
+pub spec fn capacities_of(sites: [Site]) -> [Size] { sites.map(site => site.capacity) }
+
 pub spec fn wh_by_site(shares: [Share], sites: [Site]) -> [Int] {
   range_list(0, min(shares.size, sites.size)).map(i => shares[i].panels * sites[i].panel_wh)
 }
 
-pub spec fn wh_of(shares: [Share], sites: [Site]) -> Int { wh_by_site(shares, sites).sum() }
-
-pub spec fn is_allowed(shares: [Share], sites: [Site], limits: Limits) -> Bool {
-  wiring.is_allowed(shares, sites.map(site => site.capacity), limits)
-}
+pub spec fn wh_on_sites(shares: [Share], sites: [Site]) -> Int { wh_by_site(shares, sites).sum() }
 
 pub spec fn are_in_fewest_chains(shares: [Share], lengths: ChainLengths) -> Bool {
   every share in shares {
@@ -29,12 +27,14 @@ pub spec fn are_in_fewest_chains(shares: [Share], lengths: ChainLengths) -> Bool
 
 // No choice with as many panels makes more, and a tie goes to the sites in their listed order.
 pub spec fn is_best_for_size(shares: [Share], sites: [Site], limits: Limits) -> Bool {
-  is_allowed(shares, sites, limits)
+  is_allowed(shares, capacities_of(sites), limits)
     and are_in_fewest_chains(shares, limits.lengths)
     and every other: [Share] {
-      if is_allowed(other, sites, limits) and panels_in(other) == panels_in(shares) {
-        wh_of(other, sites) <= wh_of(shares, sites)
-          and if wh_of(other, sites) == wh_of(shares, sites) { wiring.loses_ties_to(other, shares) }
+      if is_allowed(other, capacities_of(sites), limits) and panels_in(other) == panels_in(shares) {
+        wh_on_sites(other, sites) <= wh_on_sites(shares, sites)
+          and if wh_on_sites(other, sites) == wh_on_sites(shares, sites) {
+            loses_ties_to(other, shares)
+          }
       }
     }
 }
@@ -42,7 +42,7 @@ pub spec fn is_best_for_size(shares: [Share], sites: [Site], limits: Limits) -> 
 pub spec fn Choice.is_sound(self, sites: [Site], limits: Limits) -> Bool {
   is_best_for_size(@shares, sites, limits)
     and @panels == panels_in(@shares)
-    and @wh == wh_of(@shares, sites)
+    and @wh == wh_on_sites(@shares, sites)
 }
 
 // The most that some sites can make, and the most panels that the first can have while they do.
@@ -114,7 +114,7 @@ pub fn best_choices(sites: [Site], given: Limits) -> List<Choice> {
   require given.lengths.shortest <= given.lengths.longest
   claim every choice in result { choice.is_sound(sites, given) }
   claim every other: [Share] {
-    if is_allowed(other, sites, given) {
+    if is_allowed(other, capacities_of(sites), given) {
       any choice in result { choice.panels == panels_in(other) }
     }
   }
@@ -137,7 +137,7 @@ pub fn best_choices(sites: [Site], given: Limits) -> List<Choice> {
   }
 
   prove every other: [Share] {
-    if is_allowed(other, sites, given) {
+    if is_allowed(other, capacities_of(sites), given) {
       entry(tables[0], limits.chains, panels_in(other)) is not none
     }
   } by {

@@ -1,6 +1,6 @@
 // Why the tables hold the best choices. Each entry has tried every number of panels on its first
 // site, so by induction over the sites, no choice makes more than it does.
-part of sizing
+part of by_output_tables
 
 // What the sites make if the first has `first` panels and the later ones do their best, or none if
 // that can't be wired.
@@ -90,8 +90,8 @@ spec fn fit(shares: [Share], sites: [Site], lengths: ChainLengths) -> Bool {
 
 proof fn first_and_rest(shares: [Share], sites: [Site]) {
   require 0 < shares.size == sites.size
-  claim wh_of(shares, sites)
-    == shares[0].panels * sites[0].panel_wh + wh_of(shares[1..], sites[1..])
+  claim wh_on_sites(shares, sites)
+    == shares[0].panels * sites[0].panel_wh + wh_on_sites(shares[1..], sites[1..])
 
   prove wh_by_site(shares, sites)[1..] == wh_by_site(shares[1..], sites[1..])
 }
@@ -107,7 +107,8 @@ proof fn within_tables(
   require limits.lengths.shortest <= limits.lengths.longest and are_tables(tables, sites, limits)
   require fit(other, sites, limits.lengths)
   require chains_in(other) <= chains <= limits.chains and panels_in(other) <= limits.panels
-  claim entry(tables[0], chains, panels_in(other)) is some(best) and wh_of(other, sites) <= best.wh
+  claim entry(tables[0], chains, panels_in(other)) is some(best)
+    and wh_on_sites(other, sites) <= best.wh
   decreases other.size
 
   if other.size > 0 {
@@ -118,7 +119,7 @@ proof fn within_tables(
     within_tables(other[1..], sites[1..], tables[1..], limits, chains - used)
     prove wh_with(other[0].panels, sites[0], tables[1], limits.lengths, chains, panels_in(other))
         is some(wh)
-      and wh_of(other, sites) <= wh
+      and wh_on_sites(other, sites) <= wh
   }
 }
 
@@ -155,7 +156,7 @@ proof fn makes_its_entry(
   require entry(tables[0], chains, panels) is not none
   claim fit(shares, sites, limits.lengths) and are_in_fewest_chains(shares, limits.lengths)
   claim chains_in(shares) <= chains and panels_in(shares) == panels
-  claim entry(tables[0], chains, panels) is some(best) and wh_of(shares, sites) == best.wh
+  claim entry(tables[0], chains, panels) is some(best) and wh_on_sites(shares, sites) == best.wh
   decreases shares.size
 
   if shares.size > 0 {
@@ -187,7 +188,7 @@ proof fn stays_behind(
   require shares.size == sites.size
     and follows(shares, tables, limits.lengths, chains, panels_in(other))
   require entry(tables[0], chains, panels_in(other)) is some(best)
-    and wh_of(other, sites) == best.wh
+    and wh_on_sites(other, sites) == best.wh
   require 0 <= face < shares.size and every j in 0..face { other[j].panels >= shares[j].panels }
   claim other[face].panels <= shares[face].panels
   decreases face
@@ -198,7 +199,7 @@ proof fn stays_behind(
   within_tables(other[1..], sites[1..], tables[1..], limits, chains - used)
   prove wh_with(other[0].panels, sites[0], tables[1], limits.lengths, chains, panels_in(other))
       is some(wh)
-    and wh_of(other, sites) <= wh
+    and wh_on_sites(other, sites) <= wh
   prove other[0].panels <= shares[0].panels
   if face > 0 {
     stays_behind(other[1..], shares[1..], sites[1..], tables[1..], limits, chains - used, face - 1)
@@ -215,10 +216,10 @@ proof fn is_in_tables(
 ) {
   require limits == Limits { ..given, chains: min(given.chains, given.panels) }
   require limits.lengths.shortest <= limits.lengths.longest and are_tables(tables, sites, limits)
-  require is_allowed(other, sites, given)
+  require is_allowed(other, capacities_of(sites), given)
   claim chains_in(other) <= limits.chains
   claim entry(tables[0], limits.chains, panels_in(other)) is some(best)
-    and wh_of(other, sites) <= best.wh
+    and wh_on_sites(other, sites) <= best.wh
 
   within_tables(other, sites, tables, limits, limits.chains)
 }
@@ -237,12 +238,13 @@ proof fn is_best_of_its_size(
   require shares.size == sites.size
     and follows(shares, tables, limits.lengths, limits.chains, panels)
   claim is_best_for_size(shares, sites, given) and panels_in(shares) == panels
-  claim entry(tables[0], limits.chains, panels) is some(best) and wh_of(shares, sites) == best.wh
+  claim entry(tables[0], limits.chains, panels) is some(best)
+    and wh_on_sites(shares, sites) == best.wh
 
   makes_its_entry(shares, sites, tables, limits, limits.chains, panels)
   prove every other: [Share] {
-    if is_allowed(other, sites, given) and panels_in(other) == panels {
-      wh_of(other, sites) <= wh_of(shares, sites) and chains_in(other) <= limits.chains
+    if is_allowed(other, capacities_of(sites), given) and panels_in(other) == panels {
+      wh_on_sites(other, sites) <= wh_on_sites(shares, sites) and chains_in(other) <= limits.chains
     }
   } by {
     is_in_tables(other, sites, tables, given, limits)
@@ -250,9 +252,9 @@ proof fn is_best_of_its_size(
 
   prove every other: [Share] {
     every i in 0..shares.size {
-      if is_allowed(other, sites, given)
+      if is_allowed(other, capacities_of(sites), given)
           and panels_in(other) == panels
-          and wh_of(other, sites) == wh_of(shares, sites)
+          and wh_on_sites(other, sites) == wh_on_sites(shares, sites)
           and every j in 0..i { other[j].panels >= shares[j].panels } {
         other[i].panels <= shares[i].panels
       }
