@@ -3,7 +3,9 @@ import ./by_output_tables as tables { Choice, Site }
 import ./design { Design, TargetKwh }
 import ./estimate { Estimate, Target, is_the_most, makes_no_more, meets_target, wh_by_face, wh_of }
 import ./roof { Face }
-import ./wiring { Limits, Share, chains_in, is_allowed, loses_ties_to, panels_in }
+import ./wiring {
+  Limits, Share, are_in_fewest_chains, chains_in, is_allowed, loses_ties_to, panels_in,
+}
 
 // The rule for choosing, which `chosen` has to follow against every other choice.
 pub spec fn is_no_better_by_output(other: [Share], chosen: [Share], design: Design) -> Bool {
@@ -41,7 +43,7 @@ pub fn share_by_output(
 ) -> (List<Share>, Estimate) {
   require design.has_figures() and capacities.size == design.faces.size
   claim is_allowed(result.0, capacities, limits)
-  claim tables.are_in_fewest_chains(result.0, limits.lengths)
+  claim are_in_fewest_chains(result.0, limits.lengths)
   claim every other: [Share] {
     if is_allowed(other, capacities, limits) { is_no_better_by_output(other, result.0, design) }
   }

@@ -3,7 +3,9 @@
 part by_output_tables_proofs
 
 import ./voltage { ChainLengths }
-import ./wiring { Limits, Share, chains_in, is_allowed, loses_ties_to, panels_in }
+import ./wiring {
+  Limits, Share, are_in_fewest_chains, chains_in, fits, is_allowed, loses_ties_to, panels_in,
+}
 
 // A face, with the number of panels that fit there and what each of them would make.
 pub data Site { capacity: Size, panel_wh: Size }
@@ -18,12 +20,6 @@ pub spec fn wh_by_site(shares: [Share], sites: [Site]) -> [Int] {
 }
 
 pub spec fn wh_on_sites(shares: [Share], sites: [Site]) -> Int { wh_by_site(shares, sites).sum() }
-
-pub spec fn are_in_fewest_chains(shares: [Share], lengths: ChainLengths) -> Bool {
-  every share in shares {
-    share.chains == 0 or (share.chains - 1) * lengths.longest < share.panels
-  }
-}
 
 // No choice with as many panels makes more, and a tie goes to the sites in their listed order.
 pub spec fn is_best_for_size(shares: [Share], sites: [Site], limits: Limits) -> Bool {
@@ -52,10 +48,6 @@ data Best { wh: Int, first: Size }
 // can't be wired that way.
 type Table = List<List<Best?>>
 
-fn in_fewest_chains(panels: Size, lengths: ChainLengths) -> Share {
-  Share { panels, chains: panels.ceil_div(lengths.longest) }
-}
-
 // Tries each number of panels on a site, with the best that the later sites can do with the rest.
 fn best_with(site: Site, later: Table, lengths: ChainLengths, chains: Size, panels: Size) -> Best? {
   claim is_settled(result, panels + 1, site, later, lengths, chains, panels)
@@ -65,7 +57,7 @@ fn best_with(site: Site, later: Table, lengths: ChainLengths, chains: Size, pane
     // The counts go up, and a tie goes to the later one, which favors this site over the rest.
     invariant is_settled(best, first, site, later, lengths, chains, panels)
 
-    share = in_fewest_chains(first, lengths)
+    share = Share.in_fewest_chains(first, lengths)
     if share.chains > chains or share.chains * lengths.shortest > first { continue }
     rest = later[chains - share.chains][panels - first] else continue
     wh = first * site.panel_wh + rest.wh
@@ -105,7 +97,7 @@ fn best_shares(tables: [Table], lengths: ChainLengths, chains: Size, panels: Siz
 
   if tables.size == 1 { return [] }
   best = tables[0][chains][panels] else panic("the later sites can wire the rest")
-  share = in_fewest_chains(best.first, lengths)
+  share = Share.in_fewest_chains(best.first, lengths)
   [share] + best_shares(tables[1..], lengths, chains - share.chains, panels - share.panels)
 }
 

@@ -82,10 +82,8 @@ spec fn are_tables(tables: [Table], sites: [Site], limits: Limits) -> Bool {
 }
 
 // Each share fits on its site, in chains of an allowed length.
-spec fn fit(shares: [Share], sites: [Site], lengths: ChainLengths) -> Bool {
-  shares.size == sites.size and every i, share in shares {
-    share.panels <= sites[i].capacity and wiring.can_split(share, lengths)
-  }
+spec fn all_fit(shares: [Share], sites: [Site], lengths: ChainLengths) -> Bool {
+  shares.size == sites.size and every i, share in shares { fits(share, sites[i].capacity, lengths) }
 }
 
 proof fn first_and_rest(shares: [Share], sites: [Site]) {
@@ -105,7 +103,7 @@ proof fn within_tables(
   chains: Int,
 ) {
   require limits.lengths.shortest <= limits.lengths.longest and are_tables(tables, sites, limits)
-  require fit(other, sites, limits.lengths)
+  require all_fit(other, sites, limits.lengths)
   require chains_in(other) <= chains <= limits.chains and panels_in(other) <= limits.panels
   claim entry(tables[0], chains, panels_in(other)) is some(best)
     and wh_on_sites(other, sites) <= best.wh
@@ -154,7 +152,7 @@ proof fn makes_its_entry(
   require 0 <= chains <= limits.chains and 0 <= panels <= limits.panels
   require shares.size == sites.size and follows(shares, tables, limits.lengths, chains, panels)
   require entry(tables[0], chains, panels) is not none
-  claim fit(shares, sites, limits.lengths) and are_in_fewest_chains(shares, limits.lengths)
+  claim all_fit(shares, sites, limits.lengths) and are_in_fewest_chains(shares, limits.lengths)
   claim chains_in(shares) <= chains and panels_in(shares) == panels
   claim entry(tables[0], chains, panels) is some(best) and wh_on_sites(shares, sites) == best.wh
   decreases shares.size
@@ -183,7 +181,7 @@ proof fn stays_behind(
   face: Int,
 ) {
   require limits.lengths.shortest <= limits.lengths.longest and are_tables(tables, sites, limits)
-  require fit(other, sites, limits.lengths)
+  require all_fit(other, sites, limits.lengths)
   require chains_in(other) <= chains <= limits.chains and panels_in(other) <= limits.panels
   require shares.size == sites.size
     and follows(shares, tables, limits.lengths, chains, panels_in(other))

@@ -2,7 +2,10 @@
 part by_panels_best_proofs, by_panels_progress_proofs
 
 import ./voltage { ChainLengths }
-import ./wiring { Limits, Share, can_split, chains_in, fits, is_allowed, loses_ties_to, panels_in }
+import ./wiring {
+  Limits, Share, are_in_fewest_chains, chains_in, fits, is_allowed, is_in_fewest_chains,
+  loses_ties_to, panels_in,
+}
 
 // The rule for choosing, which `chosen` has to follow against every other choice.
 pub spec fn is_no_better_by_panels(other: [Share], chosen: [Share]) -> Bool {
@@ -99,7 +102,7 @@ fn largest_share(capacity: Size, later: [Int], left: Limits) -> Share {
       not can_take(more, later, left.lengths, left.chains, left.panels)
     }
 
-    share = Share { panels, chains: panels.ceil_div(left.lengths.longest) }
+    share = Share.in_fewest_chains(panels, left.lengths)
     if share.chains > left.chains or share.chains * left.lengths.shortest > panels { continue }
     if panels + most_wired(later, left_after(left, share)) == left.panels { return share }
   }
@@ -111,6 +114,7 @@ fn largest_share(capacity: Size, later: [Int], left: Limits) -> Share {
 // Of the ways to wire that many, it takes the one with the most on the first face, and so on.
 pub fn share_by_panels(capacities: [Size], limits: Limits) -> List<Share> {
   claim is_allowed(result, capacities, limits)
+  claim are_in_fewest_chains(result, limits.lengths)
   claim every other: [Share] {
     if is_allowed(other, capacities, limits) { is_no_better_by_panels(other, result) }
   }
@@ -119,12 +123,7 @@ pub fn share_by_panels(capacities: [Size], limits: Limits) -> List<Share> {
   claim if limits.chains > 0
       and limits.lengths.shortest <= min(limits.lengths.longest, limits.panels)
       and any capacity in capacities { limits.lengths.shortest <= capacity } {
-    result.sum(share => share.chains) > 0
-  }
-
-  // No face's panels would go in fewer chains.
-  claim every share in result {
-    share.chains == 0 or (share.chains - 1) * limits.lengths.longest < share.panels
+    chains_in(result) > 0
   }
 
   if limits.lengths.shortest > limits.lengths.longest {

@@ -111,7 +111,7 @@ spec fn is_largest(
   panels: Int,
 ) -> Bool {
   fits(share, capacity, lengths)
-    and (share.chains - 1) * lengths.longest < share.panels
+    and is_in_fewest_chains(share, lengths)
     and can_take(share.panels, later, lengths, chains, panels)
     and every more in share.panels + 1..=capacity {
       not can_take(more, later, lengths, chains, panels)

@@ -38,7 +38,7 @@ pub spec fn are_even(chains: [Chain]) -> Bool {
 pub fn split(share: Share, lengths: ChainLengths) -> List<Chain> {
   proved require can_split(share, lengths)
   claim result.size == share.chains and has_each_panel_once(result, share.panels)
-  claim every chain in result { lengths.shortest <= chain.size <= lengths.longest }
+  claim are_within(result, lengths)
   claim are_even(result) and are_end_to_end(result, share.panels)
 
   spec least = share.panels / max(share.chains, 1)

@@ -2,7 +2,7 @@
 // whatever is drawn or listed meets the claims below.
 import ./by_output { is_no_better_by_output, share_by_output }
 import ./by_panels { is_no_better_by_panels, share_by_panels }
-import ./chains { Chain, are_end_to_end, are_even, has_each_panel_once, split }
+import ./chains { Chain, are_end_to_end, are_even, are_within, has_each_panel_once, split }
 import ./clearance { covers_only_free_roof, is_clear }
 import ./design { Design }
 import ./equipment { Mounting }
@@ -15,7 +15,7 @@ import ./rows { align, are_aligned, go_upward }
 import ./shortfall { Shortfall }
 import ./units { Amps, panel_count }
 import ./voltage { ChainLengths }
-import ./wiring { Limits, Share }
+import ./wiring { Limits, Share, can_split, chains_in, is_allowed, is_in_fewest_chains, panels_in }
 
 pub type FacePlan {
   pub readonly face: Face,
@@ -46,7 +46,7 @@ spec fn FacePlan.is_mounted(self, mounting: Mounting) -> Bool {
 
 spec fn FacePlan.keeps_whole_rows(self, lengths: ChainLengths) -> Bool {
   if @face.whole_rows {
-    wiring.can_split(@share(), lengths)
+    can_split(@share(), lengths)
       and are_aligned(@chains, split(@share(), lengths), @panels, lengths)
   }
 }
@@ -208,7 +208,7 @@ fn plan_face(
   first_input: Int,
   shortfall: Shortfall?,
 ) -> FacePlan {
-  proved require wiring.can_split(share, lengths)
+  proved require can_split(share, lengths)
   proved require every each in tried { each.is_for(design.panel) }
   claim if succeeds {
     every area in result.panels { design.panel.fills(area) }
@@ -223,10 +223,7 @@ fn plan_face(
     result.panels.size == share.panels and result.chains.size == share.chains
   }
 
-  claim if succeeds {
-    every chain in result.chains { lengths.shortest <= chain.size <= lengths.longest }
-  }
-
+  claim if succeeds { are_within(result.chains, lengths) }
   claim if succeeds { result.keeps_whole_rows(lengths) }
   claim if fails { racking.may_miss_rafters(face.rafters, design.mounting) }
 
@@ -293,7 +290,7 @@ pub fn Plan.new(design: Design) -> Plan {
   // earlier face.
   claim if succeeds and not design.has_figures() {
     every other: [Share] {
-      if wiring.is_allowed(other, result.faces.map(each => each.capacity()), limits_of(design)) {
+      if is_allowed(other, result.faces.map(each => each.capacity()), limits_of(design)) {
         is_no_better_by_panels(other, result.faces.map(each => each.share()))
       }
     }
@@ -302,7 +299,7 @@ pub fn Plan.new(design: Design) -> Plan {
   // With them, no other choice is better for the target, or for the output.
   claim if succeeds and design.has_figures() {
     every other: [Share] {
-      if wiring.is_allowed(other, result.faces.map(each => each.capacity()), limits_of(design)) {
+      if is_allowed(other, result.faces.map(each => each.capacity()), limits_of(design)) {
         is_no_better_by_output(other, result.faces.map(each => each.share()), design)
       }
     }
@@ -312,12 +309,8 @@ pub fn Plan.new(design: Design) -> Plan {
     shown.gives_the_most(design, result.faces.map(each => each.capacity()), limits_of(design))
   }
 
-  // No face's panels would go in fewer chains.
   claim if succeeds {
-    every each in result.faces {
-      each.chains.is_empty()
-        or (each.chains.size - 1) * limits_of(design).lengths.longest < each.panels.size
-    }
+    every each in result.faces { is_in_fewest_chains(each.share(), limits_of(design).lengths) }
   }
 
   // A face with whole_rows has its even chains, with their breaks moved to the ends of its rows.
@@ -359,8 +352,8 @@ pub fn Plan.new(design: Design) -> Plan {
   for i, share in shares {
     invariant inputs_count_on(faces) and first_input == 1 + faces.sum(each => each.chains.size)
     invariant faces.size == i and every j, each in faces { each.share() == shares[j] }
-    invariant first_input == 1 + shares[..i].sum(each => each.chains)
-    invariant faces.sum(each => each.panels.size) == shares[..i].sum(each => each.panels)
+    invariant first_input == 1 + chains_in(shares[..i])
+    invariant faces.sum(each => each.panels.size) == panels_in(shares[..i])
 
     shortfall = Shortfall.of(capacities[i], share, chains_in_all, limits, is_target_met)
     faces.push(

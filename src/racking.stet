@@ -95,8 +95,7 @@ data Crossing { first: Int, last: Int }
 
 fn crossing(rail: Rect, rafters: Rafters) -> Crossing {
   claim every number: Size {
-    (result.first <= number <= result.last)
-      == (rail.left <= rafters.first_mm + number * rafters.spacing_mm <= rail.right)
+    (result.first <= number <= result.last) == is_between(number, rail.left, rail.right, rafters)
   }
 
   Crossing { first: rafters.at_or_after(rail.left), last: rafters.at_or_before(rail.right) }
@@ -281,7 +280,7 @@ fn feet_under(
   // This carries stepped's last claim over from the rafters' numbers to millimeters.
   prove every i, rail in rails {
     every number in line.first..=line.last {
-      if rail.left <= rafters.first_mm + number * rafters.spacing_mm <= rail.right {
+      if is_between(number, rail.left, rail.right, rafters) {
         feet.any(foot => rail.left <= foot.x <= rail.right)
       }
     }

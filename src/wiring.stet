@@ -23,11 +23,23 @@ pub spec fn fits(share: Share, capacity: Int, lengths: ChainLengths) -> Bool {
 // Whether the shares fit on their faces, and the inverter can take them all.
 pub spec fn is_allowed(shares: [Share], capacities: [Size], limits: Limits) -> Bool {
   shares.size == capacities.size
-    and every i, share in shares {
-      share.panels <= capacities[i] and can_split(share, limits.lengths)
-    }
-    and shares.sum(share => share.chains) <= limits.chains
-    and shares.sum(share => share.panels) <= limits.panels
+    and every i, share in shares { fits(share, capacities[i], limits.lengths) }
+    and chains_in(shares) <= limits.chains
+    and panels_in(shares) <= limits.panels
+}
+
+// Its panels wouldn't go in one chain fewer.
+pub spec fn is_in_fewest_chains(share: Share, lengths: ChainLengths) -> Bool {
+  share.chains == 0 or (share.chains - 1) * lengths.longest < share.panels
+}
+
+pub spec fn are_in_fewest_chains(shares: [Share], lengths: ChainLengths) -> Bool {
+  every share in shares { is_in_fewest_chains(share, lengths) }
+}
+
+// Its chains may still be too short.
+pub fn Share.in_fewest_chains(panels: Size, lengths: ChainLengths) -> Share {
+  Share { panels, chains: panels.ceil_div(lengths.longest) }
 }
 
 // A tie goes to the faces in their listed order: `other` only puts more on a face than `chosen`
