@@ -1,23 +1,11 @@
 #!/usr/bin/env python3
-"""Runs audit.py's checks on random designs with whole_rows, and on the largest."""
+"""Audits the built program on random designs with whole_rows, and on the largest."""
 import pathlib
 import random
 
-from audit import audit, largest_design, outcomes, random_design, read_sheet
-
-
-def design_with_whole_rows(between):
-    """Most faces have it, and some designs have figures and a target too."""
-    design = random_design(between)
-    design["inverter"].update(inputs=between(2, 12), max_panel_watts=between(6000, 40000))
-    design["faces"] = design["faces"][:2]
-    for face in design["faces"]:
-        face["whole_rows"] = between(0, 4) > 0
-    if between(0, 2) == 0:
-        design["target_kwh"] = between(5000, 40000)
-        for face in design["faces"]:
-            face["yearly_kwh_per_kw"] = between(700, 1700)
-    return design
+from auditing.checks import audit, outcomes
+from auditing.designs import design_with_whole_rows, largest_design
+from auditing.program import read_sheet
 
 
 def all_but_the_chains(faces):

@@ -4,7 +4,8 @@ import errno
 import os
 import struct
 
-from audit import house, run_program
+from auditing.designs import house
+from auditing.program import run_program
 
 
 def modes_after_run(design, names):
