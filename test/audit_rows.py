@@ -1,11 +1,12 @@
 #!/usr/bin/env python3
 """Audits the built program on random designs with whole_rows, and on the largest."""
+import collections
 import pathlib
 import random
 
-from auditing.checks import audit, outcomes
 from auditing.designs import design_with_whole_rows, largest_design
 from auditing.program import read_sheet
+from auditing.trial import audit
 
 
 def all_but_the_chains(faces):
@@ -15,19 +16,20 @@ def all_but_the_chains(faces):
 
 
 def audit_with_and_without(design):
-    count = audit(design)
-    if count:
-        parts = all_but_the_chains(len(design["faces"]))
-        audit({**design, "faces": [{**face, "whole_rows": False} for face in design["faces"]]})
-        assert all_but_the_chains(len(design["faces"])) == parts
-    return count
+    report = audit(design)
+    if report.panels:
+        faces = report.mended["faces"]
+        parts = all_but_the_chains(len(faces))
+        audit({**report.mended, "faces": [{**face, "whole_rows": False} for face in faces]})
+        assert all_but_the_chains(len(faces)) == parts
+    return report
 
 
 between = random.Random(4).randint
-for _ in range(100):
-    audit_with_and_without(design_with_whole_rows(between))
+reports = [audit_with_and_without(design_with_whole_rows(between)) for _ in range(100)]
+outcomes = collections.Counter(outcome for each in reports for outcome in each.row_outcomes)
 assert all(outcomes[kind] >= 10 for kind in ("moved", "stayed", "unsafe")), outcomes
 
 largest = largest_design(between)
 largest["faces"][0]["whole_rows"] = True
-assert audit(largest) > 3000
+assert audit(largest).panels > 3000

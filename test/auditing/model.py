@@ -2,7 +2,9 @@
 import collections
 import functools
 import itertools
+import json
 import math
+from dataclasses import dataclass
 from fractions import Fraction
 
 
@@ -92,6 +94,21 @@ def layouts(design, face):
     return {style: most(shapes) for style, shapes in styles.items()}
 
 
+def layouts_by_face(design):
+    """Faces that are alike are only worked out once."""
+    layouts_of = functools.cache(lambda face: layouts(design, json.loads(face)))
+    return [layouts_of(json.dumps({**face, "yearly_kwh_per_kw": None})) for face in design["faces"]]
+
+
+def cut_pieces(left, right, stock):
+    """Yields the ends of each piece of a line that's cut from rails of this length."""
+    while left < right:
+        share = Fraction(right - left, math.ceil((right - left) / stock))
+        end = min(left + 100 * math.ceil(share / 100), left + stock, right)
+        yield left, end
+        left = end
+
+
 def volts(design, size, name, celsius):
     percent = Fraction(str(design["panel"][name + "_percent_per_c"]))
     return size * Fraction(str(design["panel"][name])) * (1 + percent / 100 * (celsius - 25))
@@ -103,6 +120,16 @@ def is_within_limits(design, size):
     return all(volts(design, size, "voc", celsius) <= inverter["max_volts"]
                and low <= volts(design, size, "vmp", celsius) <= high
                for celsius in design["temperatures"].values())
+
+
+def shown_volts(design, size):
+    """Returns a chain's voltages as they're written: open when cold, and working when cold and hot."""
+    cold, hot = design["temperatures"]["coldest_c"], design["temperatures"]["hottest_panel_c"]
+
+    def shown(name, celsius, to_whole):
+        return "%d.%02d V" % divmod(to_whole(100 * volts(design, size, name, celsius)), 100)
+
+    return shown("voc", cold, math.ceil), shown("vmp", cold, math.ceil), shown("vmp", hot, math.floor)
 
 
 def chain_lengths(design, capacity):
@@ -173,6 +200,15 @@ def moved_to_row_ends(chains, ends, may_have=lambda size: True):
     return [end - start for start, end in zip(breaks, breaks[1:])]
 
 
+def with_whole_rows(design, even, ends):
+    """Returns a face's chains after whole_rows, and what the nearest row ends would do to them."""
+    is_safe = functools.partial(is_within_limits, design)
+    nearest = moved_to_row_ends(even, ends)
+    if not all(map(is_safe, nearest)):
+        return moved_to_row_ends(even, ends, is_safe), "unsafe"
+    return nearest, "moved" if nearest != even else "stayed"
+
+
 def panel_count(count):
     return "1 panel" if count == 1 else f"{count:,} panels"
 
@@ -223,3 +259,48 @@ def face_notes(design, face, tried, chains, free_inputs, is_met):
                   "chains within the voltage limits can't take more")
         notes.append(f"{panel_count(capacity - wired)} left off, as {reason}.")
     return notes
+
+
+@dataclass
+class FacePlan:
+    number: int  # from 1, as in its sheet's name
+    face: dict
+    chains: dict  # each chain's size, by its number
+    notes: list
+    partway: list  # those of the notes that name a chain which ends in mid-row
+    row_outcome: str | None  # from with_whole_rows, if the face has that
+
+    @property
+    def panels(self):
+        return sum(self.chains.values())
+
+
+@dataclass
+class Plan:
+    faces: list
+    notes: list  # on the whole system's output
+
+    @property
+    def chain_sizes(self):
+        return [size for each in self.faces for size in each.chains.values()]
+
+
+def expected_plan(design, tried, best, most, row_ends):
+    """Numbers the best chains, and works out all that has to be said of them.
+
+    The model doesn't place panels, so `row_ends` gives the rows of each face that has whole_rows,
+    by its number.
+    """
+    free_inputs = design["inverter"]["inputs"] - sum(map(len, best))
+    is_met, faces, first = meets_target(design, best), [], 1
+    for number, (face, counts, sizes) in enumerate(zip(design["faces"], tried, best, strict=True), 1):
+        partway, row_outcome = [], None
+        if face.get("whole_rows"):
+            sizes, row_outcome = with_whole_rows(design, sizes, row_ends[number])
+            partway = [f"Chain {chain} ends partway along a row."
+                       for chain, end in enumerate(itertools.accumulate(sizes), first)
+                       if end not in row_ends[number]]
+        notes = face_notes(design, face, counts, sizes, free_inputs, is_met) + partway
+        faces.append(FacePlan(number, face, dict(enumerate(sizes, first)), notes, partway, row_outcome))
+        first += len(sizes)
+    return Plan(faces, output_notes(design, best, most))

@@ -1,5 +1,6 @@
 """Runs the built program, $PROGRAM, and reads the set that it writes."""
 import collections
+import csv
 import itertools
 import json
 import os
@@ -12,6 +13,21 @@ def run_program(design):
     with open("design.json", "w") as file:
         json.dump(design, file)
     return subprocess.run([os.environ["PROGRAM"], "design.json", "set"], capture_output=True)
+
+
+def names_in_set():
+    return sorted(os.listdir("set"))
+
+
+def read_text(name):
+    with open("set/" + name, encoding="utf-8") as file:
+        return file.read()
+
+
+def read_parts_list():
+    """Returns the rows of parts.csv, by their items."""
+    with open("set/parts.csv", encoding="utf-8-sig", newline="") as file:
+        return {row["Item"]: row for row in csv.DictReader(file)}
 
 
 def read_sheet(name):
