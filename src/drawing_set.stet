@@ -1,82 +1,14 @@
-// The files of a drawing set, and the folder that holds them.
+// Saves a drawing set to its folder, in place of any earlier one.
 import file_details
 import file_trees
 import io
-import markup
 import system
 import unix { Process }
-import ./parts
-import ./parts_sheet
-import ./plan { Plan }
+import ./file_names { is_document_name, roof_number }
 import ./privacy { Readers }
 import ./read_back
-import ./roof_sheet
-import ./sheet { Sheet }
+import ./rendering { Document }
 import ./summary
-import ./wiring_sheet
-
-pub data Document { name: Text, contents: Text }
-
-fn sheets(planned: Plan) -> List<(Text, Sheet)> {
-  List.filled_by(planned.faces.size, i => ("roof-{i + 1}.svg", roof_sheet.draw(planned, i)))
-    + [("wiring.svg", wiring_sheet.draw(planned)), ("parts.svg", parts_sheet.draw(planned))]
-}
-
-// One file with every sheet in it, to send or to print.
-fn all_sheets(title: Str, pictures: [Html]) -> Html {
-  """
-    <!doctype html>
-    <html lang="en">
-    <meta charset="utf-8">
-    <title>{title}: rooftop solar drawing set</title>
-    <style>
-      svg \{ display: block; margin: 1em auto; max-width: 100%; height: auto }
-      @media print \{ svg \{ margin: 0 auto; max-height: 98vh } svg + svg \{ break-before: page } }
-    </style>
-    {pictures}</html>
-
-    """
-}
-
-pub fn documents(planned: Plan) -> List<Document> {
-  claim every document in result { summary.is_marked(document.contents) }
-  claim read_back.counts_agree(result)
-
-  all = render(planned)
-
-  // The prover can't follow text through the XML and CSV writers, so what they give is checked.
-  if not all.all(document => document.contents.contains(summary.review_mark)) {
-    panic("a file lacks the review mark")
-  }
-
-  if not read_back.counts_agree(all) { panic("the drawings and the parts list disagree") }
-
-  all
-}
-
-fn render(planned: Plan) -> List<Document> {
-  drawn = sheets(planned)
-  var all = List<Document>(), pictures = List<Html>()
-  for index, (name, page) in drawn {
-    picture = page.svg(index + 1, drawn.size)
-    all.push(Document { name, contents: picture.xml() })
-    pictures.push(picture)
-  }
-
-  all + [
-    Document { name: "parts.csv", contents: parts.to_csv(planned) },
-    Document { name: "all.html", contents: all_sheets(planned.design.title, pictures).into_text() },
-  ]
-}
-
-fn roof_number(name: Str) -> u64? {
-  number = try name.trim_prefix("roof-").trim_suffix(".svg").to_u64()
-  if number > 0 and name == "roof-{number}.svg" { number } else { none }
-}
-
-fn is_document_name(name: Str) -> Bool {
-  name is "wiring.svg" | "parts.svg" | "parts.csv" | "all.html" or roof_number(name) is not none
-}
 
 // A copy that's kept as roof-2026.svg has a sheet's name and the mark, but another sheet's title.
 fn is_document(name: Str, contents: [u8]) -> Bool {

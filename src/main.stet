@@ -7,13 +7,14 @@ import system
 import ./design
 import ./drawing_set
 import ./plan { Plan }
+import ./rendering
 import ./summary
 
 // Nothing is written but a drawing set, which save only takes once it has been checked.
 claim never uses files except [io.read_text, drawing_set.save]
 
 // No set is drawn with an obstacle or a path that's wholly off its face.
-claim before drawing_set.documents(planned) {
+claim before rendering.documents(planned) {
   every face in planned.design.faces {
     every zone in face.zones() { face.shares_area(zone.keep_out()) }
   }
@@ -42,7 +43,7 @@ fn main() -> u8 {
   }
 
   folder = options.folder.text()
-  documents = drawing_set.documents(planned)
+  documents = rendering.documents(planned)
   drawing_set.save(options.folder.path(), documents) catch e {
     return report(3, match e {
       drawing_set.FolderInUse(found) =>

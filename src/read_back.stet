@@ -1,8 +1,9 @@
 // Counts the parts in a set's finished files, as an installer would, without looking at the plan.
-// Nothing that the homeowner types can pass for a symbol, since its < is escaped.
+// Nothing that the homeowner types can pass for a symbol, since its < is escaped. It spells
+// the files' names for itself, to stay apart from the code that it checks.
 import csv
-import ./drawing_set { Document }
 import ./parts { Part }
+import ./rendering { Document }
 
 fn symbols_in(svg: Str, part: Part) -> Int { svg.count("<rect class=\"{part.name}\"") }
 

@@ -5,7 +5,7 @@ import ./units { Name }
 
 // Makes one edit to a sound set, at the first place that it can.
 fn agrees_after(name: Str, before: Str, after: Str) -> Bool {
-  var all = drawing_set.documents(Plan(bare_house()))
+  var all = rendering.documents(Plan(bare_house()))
   edit document = all.first_where(each => each.name == name) else panic("the set lacks a file")
   (head, some(tail)) = document.contents.cut_text(before) else panic("there's nothing to edit")
   document.contents = "{head}{after}{tail}"
@@ -31,7 +31,7 @@ test "a wrong number is noticed in a key, the wiring diagram and both parts list
 
 test "a missing sheet is noticed" {
   name = each("roof-1.svg", "roof-2.svg", "wiring.svg", "parts.svg", "parts.csv")
-  all = drawing_set.documents(Plan(bare_house()))
+  all = rendering.documents(Plan(bare_house()))
   expect not counts_agree(all.filter(document => document.name != name))
 }
 
@@ -41,7 +41,7 @@ fn agrees_with_name(name: Name) -> Bool {
   given.panel.model = name
   given.inverter.model = name
   given.faces = given.faces.map(face => roof.Face { ..face, name })
-  counts_agree(drawing_set.documents(Plan(given)))
+  counts_agree(rendering.documents(Plan(given)))
 }
 
 test "a name that looks like a count or a symbol doesn't upset the check" {

@@ -2,7 +2,7 @@
 // house returns a Design, one that ends in _json returns a design's text, and `play` runs a scene.
 import json
 import ./design { Design }
-import ./drawing_set { Document }
+import ./rendering { Document }
 import ./roof { ClearEdges, ClearPath, Face, Rafters, Zone }
 import ./units { Volts }
 import ./voltage { ChainLengths }

@@ -1,7 +1,7 @@
 import json
 import server/scenarios { run_command }
-import ./drawing_set
 import ./main { expect_summary, house_summary, play }
+import ./rendering
 import ./samples { contents, house, house_json, house_with_figures }
 
 test "panels that are left off are accounted for" with scenarios {
@@ -77,7 +77,7 @@ fn expect_warnings(given: Design, expected: List<Text>) {
   expect printed[2..blank] == output_notes(planned) + expected
   expect not printed[blank..].any(line => line.contains("Check"))
 
-  all = drawing_set.documents(planned)
+  all = rendering.documents(planned)
   expect samples.warnings_on(contents(all, "wiring.svg")) == expected
   expect samples.warnings_on(contents(all, "all.html")) == expected
 }
