@@ -4,6 +4,37 @@ import server/scenarios { run_command, write_file }
 import ./main { names_in_set, play, play_on_earlier_set }
 import ./samples { small_faces_json }
 
+const own_group = 20
+
+fn access(mode: Int, group: Int = own_group, has_access_list: Bool = false) -> Access {
+  Access { mode, group, has_access_list }
+}
+
+fn readers(file: Access, folder: Access) -> (Bool, Bool) {
+  found = Readers.of(file, folder, own_group)
+  (found.group, found.others)
+}
+
+test "a mode that tells the group from others is only kept if the group is" {
+  (mode, kept, otherwise) = each(
+    (0o640, (true, false), (false, false)),
+    (0o604, (false, true), (false, false)),
+    (0o644, (true, true), (true, true)),
+    (0o600, (false, false), (false, false)),
+  )
+
+  expect readers(access(mode), access(0o755)) == kept
+  expect readers(access(mode, group: 50), access(0o755, each(own_group, 50))) == otherwise
+  expect readers(access(mode), access(0o755, group: 50)) == otherwise
+  expect readers(access(mode, has_access_list: true), access(0o755)) == otherwise
+}
+
+test "a folder's access list keeps everyone out, unless the folder is open to all" {
+  expect readers(access(0o644), access(each(0o750, 0o705), has_access_list: true)) == (false, false)
+  expect readers(access(0o644), access(0o755, has_access_list: true)) == (true, true)
+  expect readers(access(0o644), access(0o700)) == (true, true)
+}
+
 fn mode_of(name: Str) -> Int {
   (file_details.metadata("set/{name}", follow: false) else panic("the set has that file")).mode
 }
