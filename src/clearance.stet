@@ -1,6 +1,6 @@
 // Which parts of a face may be built on.
 import ./geometry { Rect, Span }
-import ./roof { Face, Zone }
+import ./roof { Face, Zone, as_zone, keep_out }
 import ./units { Length, Margin }
 
 // Whether a point is at least `clear` inside an edge that goes from (0, 0) to (lean, rise). Its
@@ -31,7 +31,7 @@ pub spec fn covers_only_free_roof(face: Face, area: Rect) -> Bool {
       is_inside_edges(face, x, y)
         and if area.covers(x, y) {
           not face.obstacles.any(zone => reserves(zone, x, y))
-            and not face.paths.any(path => reserves(path.zone(), x, y))
+            and not face.paths.any(path => reserves(as_zone(path), x, y))
         }
     }
   }
@@ -93,15 +93,15 @@ pub fn is_clear(face: Face, area: Rect) -> Bool {
   room = between_edges(face, area.bottom, area.top) else return false
   room.left <= area.left
     and area.right <= room.right
-    and face.obstacles.all(zone => not zone.keep_out().overlaps(area))
-    and face.paths.all(path => not path.zone().keep_out().overlaps(area))
+    and face.obstacles.all(zone => not keep_out(zone).overlaps(area))
+    and face.paths.all(path => not keep_out(as_zone(path)).overlaps(area))
 }
 
 // A face with its keep-out areas sorted from left to right, for trying rows at many heights.
 pub type FreeRoof { pub readonly face: Face, keep_outs: List<Rect> }
 
 pub fn FreeRoof.new(face: Face) -> FreeRoof {
-  keep_outs = face.zones().map(zone => zone.keep_out())
+  keep_outs = face.zones().map(zone => keep_out(zone))
   FreeRoof { face, keep_outs: keep_outs.sorted_by(area => area.left) }
 }
 

@@ -2,7 +2,7 @@
 import json { Json }
 import scan
 import ./equipment { Inverter, Mounting, Panel }
-import ./roof { Face }
+import ./roof { Face, keep_out }
 import ./units { Celsius, Name }
 
 // The hot extreme is the panel's own temperature, which is well above the air's.
@@ -101,7 +101,7 @@ pub fn parse(source: Str) -> Design {
 
   claim if succeeds {
     every face in result.faces {
-      every zone in face.zones() { face.shares_area(zone.keep_out()) }
+      every zone in face.zones() { face.shares_area(keep_out(zone)) }
     }
   }
 

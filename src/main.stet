@@ -8,6 +8,7 @@ import ./design
 import ./drawing_set
 import ./plan { Plan }
 import ./rendering
+import ./roof { keep_out }
 import ./summary
 
 // Nothing is written but a drawing set, which save only takes once it has been checked.
@@ -16,7 +17,7 @@ claim never uses files except [io.read_text, drawing_set.save]
 // No set is drawn with an obstacle or a path that's wholly off its face.
 claim before rendering.documents(planned) {
   every face in planned.design.faces {
-    every zone in face.zones() { face.shares_area(zone.keep_out()) }
+    every zone in face.zones() { face.shares_area(keep_out(zone)) }
   }
 }
 

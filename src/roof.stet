@@ -29,56 +29,51 @@ pub const path_rule = "must be from 100 to 100,000 millimeters"
 // The width of the clear path along each edge, measured square to that edge.
 pub data ClearEdges { eave: EdgeWidth, ridge: EdgeWidth, left: EdgeWidth, right: EdgeWidth }
 
-// An obstacle or a clear path: a rectangle with its lower left corner at x and y.
-pub data Zone {
+// A rectangle to keep off, with its lower left corner at x and y. An obstacle is a plain Zone.
+pub data Zone<Side = Length> {
   name: Name,
   x_mm: Position,
   y_mm: Position,
-  width_mm: Length,
-  height_mm: Length,
+  width_mm: Side,
+  height_mm: Side,
   clearance_mm: Margin = 0,
-}
-
-pub fn Zone.area(self) -> Rect {
-  Rect { left: @x_mm, bottom: @y_mm, right: @x_mm + @width_mm, top: @y_mm + @height_mm }
-}
-
-// Its area, with the clearance added on every side.
-pub fn Zone.keep_out(self) -> Rect {
-  claim result.left == @x_mm - @clearance_mm and result.width() == @width_mm + 2 * @clearance_mm
-  claim result.bottom == @y_mm - @clearance_mm and result.height() == @height_mm + 2 * @clearance_mm
-
-  area = @area()
-  Rect {
-    left: area.left - @clearance_mm,
-    bottom: area.bottom - @clearance_mm,
-    right: area.right + @clearance_mm,
-    top: area.top + @clearance_mm,
-  }
 }
 
 // A zone that someone has to be able to walk on.
-pub data ClearPath {
-  name: Name,
-  x_mm: Position,
-  y_mm: Position,
-  width_mm: PathSide,
-  height_mm: PathSide,
-  clearance_mm: Margin = 0,
+pub type ClearPath = Zone<PathSide>
+
+// A Zone<PathSide> doesn't convert by itself, and `..path` can't cross types, so this names each
+// field. The rules for paths are stated in terms of their zones, so it has a claim of its own.
+pub fn as_zone(path: ClearPath) -> Zone {
+  claim (result.x_mm, result.y_mm, result.width_mm, result.height_mm, result.clearance_mm)
+    == (path.x_mm, path.y_mm, path.width_mm, path.height_mm, path.clearance_mm)
+
+  Zone { name, x_mm, y_mm, width_mm, height_mm, clearance_mm } = path
+  Zone { name, x_mm, y_mm, width_mm, height_mm, clearance_mm }
 }
 
-// The rules for paths are stated in terms of their zones, so this has a claim of its own.
-pub fn ClearPath.zone(self) -> Zone {
-  claim (result.x_mm, result.y_mm, result.width_mm, result.height_mm, result.clearance_mm)
-    == (@x_mm, @y_mm, @width_mm, @height_mm, @clearance_mm)
+// This and keep_out can't be methods, which would be for every Side and so couldn't add one.
+pub fn footprint(zone: Zone) -> Rect {
+  Rect {
+    left: zone.x_mm,
+    bottom: zone.y_mm,
+    right: zone.x_mm + zone.width_mm,
+    top: zone.y_mm + zone.height_mm,
+  }
+}
 
-  Zone {
-    name: @name,
-    x_mm: @x_mm,
-    y_mm: @y_mm,
-    width_mm: @width_mm,
-    height_mm: @height_mm,
-    clearance_mm: @clearance_mm,
+// Its footprint, with the clearance added on every side.
+pub fn keep_out(zone: Zone) -> Rect {
+  spec extra = zone.clearance_mm
+  claim result.left == zone.x_mm - extra and result.width() == zone.width_mm + 2 * extra
+  claim result.bottom == zone.y_mm - extra and result.height() == zone.height_mm + 2 * extra
+
+  area = footprint(zone)
+  Rect {
+    left: area.left - zone.clearance_mm,
+    bottom: area.bottom - zone.clearance_mm,
+    right: area.right + zone.clearance_mm,
+    top: area.top + zone.clearance_mm,
   }
 }
 
@@ -104,9 +99,9 @@ pub data Face {
 pub fn Face.figure(self) -> KwhPerKw { @yearly_kwh_per_kw else panic("every face has a figure") }
 
 pub fn Face.zones(self) -> List<Zone> {
-  claim @obstacles.all(zone => result.has(zone)) and @paths.all(path => result.has(path.zone()))
+  claim @obstacles.all(zone => result.has(zone)) and @paths.all(path => result.has(as_zone(path)))
 
-  @obstacles + @paths.map(path => path.zone())
+  @obstacles + @paths.map(path => as_zone(path))
 }
 
 fn Face.ridge_length(self) -> Margin { @ridge_mm else @eave_mm }
@@ -155,9 +150,9 @@ pub spec fn Face.shares_area(self, area: Rect) -> Bool {
 
 // Whether a zone, with its clearance, overlaps the face. Touching isn't enough.
 fn Face.overlaps(self, zone: Zone) -> Bool {
-  claim result == @shares_area(zone.keep_out())
+  claim result == @shares_area(keep_out(zone))
 
-  area = zone.keep_out()
+  area = keep_out(zone)
   prove every point: FinePoint {
     if @shares_point(area, point) { reaches_in(self, area) }
   } by {
@@ -176,7 +171,7 @@ fn Face.overlaps(self, zone: Zone) -> Bool {
 
 // Returns an obstacle or a path that's off the face, which is most likely a slip of the pen.
 pub fn Face.stray_zone(self) -> Zone? {
-  claim (result is none) == @zones().all(zone => @shares_area(zone.keep_out()))
+  claim (result is none) == @zones().all(zone => @shares_area(keep_out(zone)))
 
   @zones().first_where(zone => not @overlaps(zone))
 }

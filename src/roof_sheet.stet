@@ -4,7 +4,7 @@ import ./geometry { Point, Rect }
 import ./parts { Part }
 import ./plan { FacePlan, Plan }
 import ./racking { Run }
-import ./roof { Face, Zone }
+import ./roof { Face, Zone, as_zone, footprint }
 import ./roof_view { View, rect }
 import ./sheet { Sheet, label }
 import ./summary
@@ -116,7 +116,7 @@ data Tagged { tag: Text, zone: Zone }
 
 fn tagged_zones(face: Face) -> List<Tagged> {
   List.filled_by(face.obstacles.size, i => Tagged { tag: "X{i + 1}", zone: face.obstacles[i] })
-    + List.filled_by(face.paths.size, i => Tagged { tag: "P{i + 1}", zone: face.paths[i].zone() })
+    + List.filled_by(face.paths.size, i => Tagged { tag: "P{i + 1}", zone: as_zone(face.paths[i]) })
 }
 
 // A tag would hide a small vent, so it goes just above.
@@ -168,7 +168,7 @@ pub fn draw(planned: Plan, index: Size) -> Sheet {
   add_chains(edit page, view, each)
   for mark in view.dimensions(face) { page.add(mark) }
   for zone in tagged_zones(face) {
-    page.add(view.tag(tag_place(view, zone.zone.area()), zone.tag, sheet.ink))
+    page.add(view.tag(tag_place(view, footprint(zone.zone)), zone.tag, sheet.ink))
   }
 
   page.advance(view.y(0) + 36 - page.y)

@@ -2,7 +2,7 @@
 import markup
 import ./clearance
 import ./geometry { Point, Rect }
-import ./roof { Face }
+import ./roof { Face, footprint, keep_out }
 import ./sheet { Font, label, line }
 
 // The most room that a face takes on its sheet, in pixels.
@@ -77,7 +77,7 @@ fn clear_paths(face: Face) -> List<Html> {
     ),
   ]
 
-  along_edges + face.zones().map(zone => rect("path", zone.keep_out(), path_fill))
+  along_edges + face.zones().map(zone => rect("path", keep_out(zone), path_fill))
 }
 
 // `pixel` is the size of one, in the same units as the rest.
@@ -99,7 +99,7 @@ fn View.rafters(self, face: Face) -> List<Html> {
 
 // `number` has to differ between sheets, since all.html has them all.
 pub fn View.bare_face(self, face: Face, number: Int) -> Html {
-  obstacles = face.obstacles.map(zone => rect("obstacle", zone.area(), obstacle_fill))
+  obstacles = face.obstacles.map(zone => rect("obstacle", footprint(zone), obstacle_fill))
   @to_scale([
     "<clipPath id='face{number}'>{outline(face, "none")}</clipPath>\n",
     outline(face, "#f7f8fa"),
