@@ -1,6 +1,6 @@
 // Which parts of a face may be built on.
 import ./geometry { Rect, Span }
-import ./roof { Face, Zone, as_zone, keep_out }
+import ./roof { Face, Zone, as_zone }
 import ./units { Length, Margin }
 
 // Whether a point is at least `clear` inside an edge that goes from (0, 0) to (lean, rise). Its
@@ -87,22 +87,26 @@ fn between_edges(face: Face, bottom: Int, top: Int) -> Span? {
   if room.left <= room.right { room } else { none }
 }
 
-pub fn is_clear(face: Face, area: Rect) -> Bool {
-  claim if result { covers_only_free_roof(face, area) }
+// This takes many areas, so that the face's zones are only gathered once.
+pub fn are_clear(face: Face, areas: [Rect]) -> Bool {
+  claim if result {
+    every area in areas { covers_only_free_roof(face, area) }
+  }
 
-  room = between_edges(face, area.bottom, area.top) else return false
-  room.left <= area.left
-    and area.right <= room.right
-    and face.obstacles.all(zone => not keep_out(zone).overlaps(area))
-    and face.paths.all(path => not keep_out(as_zone(path)).overlaps(area))
+  keep_outs = face.keep_outs()
+  areas.all(area => {
+    room = between_edges(face, area.bottom, area.top) else return false
+    room.left <= area.left
+      and area.right <= room.right
+      and not keep_outs.any(each => each.overlaps(area))
+  })
 }
 
 // A face with its keep-out areas sorted from left to right, for trying rows at many heights.
 pub type FreeRoof { pub readonly face: Face, keep_outs: List<Rect> }
 
 pub fn FreeRoof.new(face: Face) -> FreeRoof {
-  keep_outs = face.zones().map(zone => keep_out(zone))
-  FreeRoof { face, keep_outs: keep_outs.sorted_by(area => area.left) }
+  FreeRoof { face, keep_outs: face.keep_outs().sorted_by(area => area.left) }
 }
 
 // Returns the stretches that are clear all the way from `bottom` to `top`, from left to right.

@@ -5,6 +5,8 @@ fn spans(face: Face, bottom: Int, top: Int) -> List<(Int, Int)> {
   FreeRoof(face).spans(bottom, top).map(span => (span.left, span.right))
 }
 
+fn is_clear(face: Face, area: Rect) -> Bool { are_clear(face, [area]) }
+
 test "a row stays off the paths along the edges" {
   var face = bare_face(6_000, 4_000)
   face.clear_edges_mm = ClearEdges { eave: 100, ridge: 200, left: 300, right: 400 }

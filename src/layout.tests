@@ -49,7 +49,7 @@ test "any number that fits is placed on clear roof" (sample: SampleFace, fewer: 
     count = layout.capacity() - Int(fewer) % (layout.capacity() + 1)
     panels = layout.place(count, house().mounting).flat_map(run => run.panels)
     expect panels.size == count
-    expect panels.all(panel => clearance.is_clear(face, panel))
+    expect clearance.are_clear(face, panels)
   }
 }
 

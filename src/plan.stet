@@ -3,7 +3,7 @@
 import ./by_output { is_no_better_by_output, share_by_output }
 import ./by_panels { is_no_better_by_panels, share_by_panels }
 import ./chains { Chain, are_end_to_end, are_even, are_within, has_each_panel_once, split }
-import ./clearance { covers_only_free_roof, is_clear }
+import ./clearance { are_clear, covers_only_free_roof }
 import ./design { Design }
 import ./equipment { Mounting }
 import ./estimate { Estimate }
@@ -235,8 +235,8 @@ fn plan_face(
 
   // The search isn't proved, so what it proposes is checked.
   is_sound = placed.size == share.panels
-    and placed.all(panel => is_clear(face, panel))
-    and hardware.rails.all(rail => is_clear(face, rail))
+    and are_clear(face, placed)
+    and are_clear(face, hardware.rails)
     and are_apart(placed)
   if not is_sound {
     panic("the layout search proposed a layout that breaks the rules")

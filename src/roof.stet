@@ -104,6 +104,8 @@ pub fn Face.zones(self) -> List<Zone> {
   @obstacles + @paths.map(path => as_zone(path))
 }
 
+pub fn Face.keep_outs(self) -> List<Rect> { @zones().map(zone => keep_out(zone)) }
+
 fn Face.ridge_length(self) -> Margin { @ridge_mm else @eave_mm }
 
 // The rule for clear paths is stated in terms of the ridge's ends, so they have claims of their

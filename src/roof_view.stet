@@ -2,7 +2,7 @@
 import markup
 import ./clearance
 import ./geometry { Point, Rect }
-import ./roof { Face, footprint, keep_out }
+import ./roof { Face, footprint }
 import ./sheet { Font, label, line }
 
 // The most room that a face takes on its sheet, in pixels.
@@ -77,7 +77,7 @@ fn clear_paths(face: Face) -> List<Html> {
     ),
   ]
 
-  along_edges + face.zones().map(zone => rect("path", keep_out(zone), path_fill))
+  along_edges + face.keep_outs().map(area => rect("path", area, path_fill))
 }
 
 // `pixel` is the size of one, in the same units as the rest.
