@@ -1,8 +1,8 @@
 // All that the homeowner supplies, and how it's read.
 import json { Json }
 import scan
-import ./equipment { Inverter, Mounting, Panel }
-import ./roof { Face, keep_out }
+import ./equipment { Coefficient, Inverter, Mounting, Panel }
+import ./roof { EdgeWidth, Face, PathSide, keep_out }
 import ./units { Celsius, Name }
 
 // The hot extreme is the panel's own temperature, which is well above the air's.
@@ -36,13 +36,26 @@ const max_panels_with_figures = 200
 
 pub data InvalidDesign { message: Text }
 
+// The message of a type whose range leaves out 1. A `where` can't name a constant, so this asks the
+// reader for the words, and they needn't be written twice.
+fn rule_of<T: Json + Owned>() -> Text {
+  _ = json.decode<T>("1") catch e { return "{e.reason}" }
+  panic("the type's range leaves out 1")
+}
+
+// An error only says where it is as text. This turns faces[1].paths[0].x_mm into the fields
+// faces[], paths[] and x_mm.
+fn fields_in(path: Str) -> List<Text> {
+  path.split('.').map(field => if field.has('[') { "{field.cut('[').0}[]" } else { copy field })
+}
+
 // The range and the unit of a field that's easily given in another unit.
-fn rule_for(path: Str) -> Str? {
-  (record, field) = path.cut_last('.')
-  match try field {
-    "voc_percent_per_c" | "vmp_percent_per_c" if record == "panel" => equipment.coefficient_rule
-    "eave" | "ridge" | "left" | "right" if record.ends_with(".clear_edges_mm") => roof.edge_rule
-    "width_mm" | "height_mm" if record.contains(".paths[") => roof.path_rule
+fn rule_for(path: Str) -> Text? {
+  fields = fields_in(path)
+  match fields {
+    ["panel", "voc_percent_per_c" | "vmp_percent_per_c"] => rule_of<Coefficient>()
+    [_, .., "clear_edges_mm", "eave" | "ridge" | "left" | "right"] => rule_of<EdgeWidth>()
+    [_, .., "width_mm" | "height_mm"] if fields[1..].has("paths[]") => rule_of<PathSide>()
     else => none
   }
 }

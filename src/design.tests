@@ -250,6 +250,12 @@ test "a clear path with a fraction of an inch is still told its limit and its un
     == "faces[1].{record}.{field}: line 1: must be a whole number, and {rule}"
 }
 
+test "an obstacle or a panel with a fraction isn't told a clear path's limit" {
+  expect complaint("150,", "17.5,")
+    == "faces[0].obstacles[1].width_mm: line 41: must be a whole number"
+  expect complaint("1134", "44.5") == "panel.width_mm: line 7: must be a whole number"
+}
+
 test "obstacles and clearances may be smaller than a clear path" {
   size = each(1, 99)
   expect complaint("150,", "{size},") == "accepted"

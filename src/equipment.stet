@@ -7,13 +7,8 @@ pub type PanelSide = Int where 100 <= it <= 5_000
 
 // Voltage falls as a panel warms. A missing minus sign would hide the peak on a cold morning, and
 // so would a fraction or a figure in volts per degree.
-pub type Percent = Decimal(4)
-
-pub type Coefficient = Percent
+pub type Coefficient = Decimal(4)
   where -1 <= it <= -0.15, "must be from -1 to -0.15, in percent per degree, such as -0.27"
-
-// The same words, for a figure that can't be read as a Percent. A `where` can't name a constant.
-pub const coefficient_rule = "must be from -1 to -0.15, in percent per degree, such as -0.27"
 
 // The electrical figures are for standard test conditions, at 25 °C.
 pub data Panel {

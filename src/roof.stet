@@ -22,10 +22,6 @@ pub type EdgeWidth = Int
 
 pub type PathSide = Int where 100 <= it <= 100_000, "must be from 100 to 100,000 millimeters"
 
-// The same words, for a figure that can't be read as an Int. A `where` can't name a constant.
-pub const edge_rule = "must be 0, or from 100 to 100,000 millimeters"
-pub const path_rule = "must be from 100 to 100,000 millimeters"
-
 // The width of the clear path along each edge, measured square to that edge.
 pub data ClearEdges { eave: EdgeWidth, ridge: EdgeWidth, left: EdgeWidth, right: EdgeWidth }
 
