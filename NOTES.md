@@ -31,6 +31,8 @@
 - A `yearly_kwh_per_kw`, a `target_kwh` or a `ridge_mm` that's null counts as left out, but a
   `whole_rows` that's null is refused.
 - The limit of 200 panels counts whole ones, so power for 200 and a part of another is accepted.
+- A warning shows the record low to the nearest whole °F. The current is compared exactly, and shown
+  rounded up to 0.01 A.
 - A ridge that's centered over its eave is placed to the nearest whole millimeter, and that's the
   outline that an obstacle or a path has to overlap.
 
@@ -43,11 +45,13 @@
 - Each run of panels has two level rails, a quarter of the way in from its top and bottom. They stay
   within a stretch that's clear for the row's whole height. A rail is lengthened to the next rafter
   if it would overhang too far or have only one foot.
-- A line of rail is cut into the fewest pieces, of about the same length. A "rail" in the counts is
-  one cut piece, and offcuts aren't reused.
+- A line of rail is cut into the fewest pieces, of about the same length. A spliced piece is longer
+  than half a rail, less 100 mm. A "rail" in the counts is one cut piece, and offcuts aren't reused.
 - A line's feet are as far apart as the span allows, except where that would leave a piece without
   one. A foot at a splice holds both pieces.
 - Panels aren't moved or left off, and cuts aren't moved, to give a piece a rafter to stand on.
+  Every piece has one if half a rail is at least 100 mm longer than both the overhang and the
+  rafters' spacing. Where no system is possible, that's said in place of a refusal for rails.
 
 ### Chains
 - A chain snakes along the rows from the lower left.
@@ -63,7 +67,8 @@
 - A file counts as part of an earlier set if it has one of the set's names and the review mark, even
   if someone has edited it. A roof sheet also has to have the number in its title that it has in its
   name.
-- .DS_Store and Thumbs.db are removed with the set, and their permissions don't count as its.
-- Whoever is kept from reading a new file can't write it either.
+- .DS_Store and Thumbs.db are removed with the set, and their permissions are ignored.
+- A file that's new to the set is private even if only a sheet that's now dropped was. Whoever is
+  kept from reading a file can't write it either.
 - The folder is made if it's missing, but its parent has to exist. It can't be a link, or the folder
   that the command is run in.

@@ -30,6 +30,14 @@ expect_exit 3 mine.json .
 expect_exit 3 mine.json mine.json
 cmp "$house" mine.json
 
+# The set is written before the summary, so it's there even if that can't be printed.
+if [ -e /dev/full ]; then
+  code=0
+  "$PROGRAM" "$house" unprinted > /dev/full 2> err || code=$?
+  [ "$code" = 101 ]
+  diff -r drawings unprinted
+fi
+
 expect_exit 2 missing.json drawings
 expect_exit 2 "$house"
 expect_exit 0 --help
