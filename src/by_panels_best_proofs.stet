@@ -81,7 +81,6 @@ proof fn within_reach(
   decreases other.size - from
 
   if from < other.size {
-    prove chains_in(other[from..]) == other[from].chains + chains_in(other[from + 1..])
     within_reach(other, capacities, limits, reaches, from + 1, chains - other[from].chains)
   }
 }

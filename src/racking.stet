@@ -286,9 +286,6 @@ fn feet_under(
     }
   } by {
     prove numbers.any(each => crossings[i].first <= each <= crossings[i].last)
-    prove every j, each in numbers {
-      if crossings[i].first <= each <= crossings[i].last { rail.left <= feet[j].x <= rail.right }
-    }
   }
 
   feet
